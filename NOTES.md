@@ -1,0 +1,18 @@
+# Notes
+
+## Open questions about the spec
+- **What if two exceptions for one child cover the same date?** Adding them together could allow
+  someone whom the second was meant to replace, and picking one would be a guess. So it's a mistake
+  in the file, whichever date is being printed.
+- **May a sheet name a prohibited adult?** It does, under NEVER WITH, so that a teacher knows whom to
+  turn away. So the sheets shouldn't be posted where visitors can read them.
+- **Can a prohibition have dates?** No. It holds until its line is removed.
+
+## Rules that must always hold
+1. A prohibited adult never appears as allowed for that child, whatever else the file says.
+2. An exception replaces the weekly rules on its own dates, and on no others.
+3. An adult is shown as allowed just when a rule for that child and that day says so, and no
+   prohibition bars them.
+4. Every child is on their classroom's sheet, once. A child whom nobody may take has a warning.
+5. If a line can't be understood or names someone unknown, it's pointed to and no sheets are printed.
+6. The parser accepts just what GRAMMAR.md describes.
