@@ -1,0 +1,101 @@
+// What the file says about a child, and who may take that child on a given date.
+import time { Date }
+import ./names { Name }
+
+// The note is for the teacher, as in "grandmother, 555-0142". It may be empty.
+pub data Adult { name: Name, note: Text = "" }
+
+// These are numbered as `Date.weekday` numbers them, from Monday.
+pub type Weekday = Int where 1 <= it <= 7
+
+pub const weekday_names: [Str; 7] = [
+  "Monday", "Tuesday", "Wednesday", "Thursday", "Friday", "Saturday", "Sunday",
+]
+
+// Both ends are included.
+pub data Period { first: Date, last: Date }
+
+pub data WeeklyRule { days: List<Weekday>, adults: List<Adult> }
+pub data Exception { periods: List<Period>, adults: List<Adult> }
+
+pub data Child {
+  name: Name,
+  classroom: Name,
+  weekly_rules: List<WeeklyRule> = [],
+  exceptions: List<Exception> = [],
+  prohibited: List<Adult> = [],
+}
+
+pub fn Exception.covers(self, date: Date) -> Bool {
+  claim result == is_dated(self, date)
+
+  @periods.any(period => not date.is_before(period.first) and not period.last.is_before(date))
+}
+
+pub fn Child.has_exception(self, date: Date) -> Bool {
+  claim result == any exception in @exceptions { is_dated(exception, date) }
+
+  @exceptions.any(exception => exception.covers(date))
+}
+
+// Lists each adult once, in the order that the rules name them.
+pub fn Child.allowed(self, date: Date) -> List<Adult> {
+  // Nobody is allowed who has the name of someone prohibited.
+  claim every adult in result {
+    every barred in @prohibited { adult.name.key != barred.name.key }
+  }
+
+  claim every adult: Adult { result.has(adult) == may_take(adult, self, date) }
+
+  named = if @has_exception(date) {
+    @named_by_exceptions(date)
+  } else {
+    @named_weekly(date.weekday())
+  }
+
+  without_repeats(named.filter(adult => not @prohibits(adult)))
+}
+
+fn Child.prohibits(self, adult: Adult) -> Bool {
+  @prohibited.any(barred => barred.name.key == adult.name.key)
+}
+
+pub fn without_repeats(adults: [Adult]) -> List<Adult> {
+  claim every adult: Adult { result.has(adult) == adults.has(adult) }
+
+  Set.of(adults).keys()
+}
+
+fn Child.named_by_exceptions(self, date: Date) -> List<Adult> {
+  claim every adult: Adult {
+    result.has(adult)
+      == any exception in @exceptions { is_dated(exception, date) and exception.adults.has(adult) }
+  }
+
+  @exceptions.filter(exception => exception.covers(date)).flat_map(exception => exception.adults)
+}
+
+fn Child.named_weekly(self, day: Weekday) -> List<Adult> {
+  claim every adult: Adult {
+    result.has(adult) == any rule in @weekly_rules { rule.days.has(day) and rule.adults.has(adult) }
+  }
+
+  @weekly_rules.filter(rule => rule.days.has(day)).flat_map(rule => rule.adults)
+}
+
+// The order of precedence, as SPEC.md gives it.
+pub spec fn may_take(adult: Adult, child: Child, date: Date) -> Bool {
+  if any barred in child.prohibited { barred.name.key == adult.name.key } {
+    false
+  } else if any exception in child.exceptions { is_dated(exception, date) } {
+    any exception in child.exceptions { is_dated(exception, date) and exception.adults.has(adult) }
+  } else {
+    any rule in child.weekly_rules { rule.days.has(date.weekday()) and rule.adults.has(adult) }
+  }
+}
+
+pub spec fn is_dated(exception: Exception, date: Date) -> Bool {
+  any period in exception.periods {
+    period.first.day_number() <= date.day_number() <= period.last.day_number()
+  }
+}

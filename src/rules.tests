@@ -1,0 +1,46 @@
+fn adults(typed: [Str]) -> List<Adult> { typed.map(name => Adult { name: Name(name) }) }
+fn day(text: Str) -> Date { Date.parse(text) else panic("a test's date exists") }
+
+fn exception_for(first: Str, last: Str, typed: [Str]) -> Exception {
+  Exception { periods: [Period { first: day(first), last: day(last) }], adults: adults(typed) }
+}
+
+// Mia's father collects her on weekdays, and so may her grandmother on Tuesdays.
+fn mia() -> Child {
+  Child {
+    name: Name("Mia"),
+    classroom: Name("Room 4"),
+    weekly_rules: [
+      WeeklyRule { days: [1, 2, 3, 4, 5], adults: adults(["Wei"]) },
+      WeeklyRule { days: [2], adults: adults(["Grace", "Wei"]) },
+    ],
+  }
+}
+
+test "weekly rules add up, and list an adult once" {
+  expect mia().allowed(day("2027-01-11")) == adults(["Wei"])
+  expect mia().allowed(day("2027-01-12")) == adults(["Wei", "Grace"])
+  expect mia().allowed(day("2027-01-17")).is_empty()
+}
+
+test "an exception replaces the weekly rules from its first date to its last" {
+  child = Child { ..mia(), exceptions: [exception_for("2026-12-31", "2027-01-05", ["Tom"])] }
+  expect child.allowed(day(each("2026-12-31", "2027-01-02", "2027-01-05"))) == adults(["Tom"])
+  expect child.allowed(day(each("2026-12-30", "2027-01-06", "2028-01-05"))) == adults(["Wei"])
+}
+
+test "an exception can allow nobody" {
+  child = Child { ..mia(), exceptions: [exception_for("2027-01-12", "2027-01-12", [])] }
+  expect child.allowed(day("2027-01-12")).is_empty()
+}
+
+test "a prohibition overrides a weekly rule" {
+  child = Child { ..mia(), prohibited: adults(["WEI"]) }
+  expect child.allowed(day("2027-01-12")) == adults(["Grace"])
+}
+
+test "the weekly rules don't come back when an exception's only adult is prohibited" {
+  exceptions: List<Exception> = [exception_for("0000-01-01", "9999-12-31", ["Tom"])]
+  child = Child { ..mia(), exceptions, prohibited: adults(["Tom"]) }
+  expect child.allowed(day(each("0000-01-01", "2027-01-12", "9999-12-31"))).is_empty()
+}
