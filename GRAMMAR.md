@@ -1,0 +1,52 @@
+# The permission file
+
+```text
+# Comments begin with a hash.
+class: Room 4
+child: Mia Chen | Room 4
+adult: Wei Chen | father, 555-0101
+adult: Grace Chen | grandmother
+adult: Rick Doyle
+
+weekly: Mia Chen | Mon to Fri | Wei Chen
+weekly: Mia Chen | Tue | Grace Chen
+only: Mia Chen | 2027-01-18 to 2027-01-22, 2027-02-01 | Grace Chen
+never: Mia Chen | Rick Doyle
+```
+
+| Line | Meaning |
+|-|-|
+| `class: CLASSROOM` | There is such a classroom. |
+| `child: CHILD \| CLASSROOM` | There is such a child, in that classroom. |
+| `adult: ADULT` or `adult: ADULT \| NOTE` | There is such an adult. The note is printed beside the name. |
+| `weekly: CHILD \| DAYS \| ADULTS` | A weekly rule. These adults may take the child on these days. A child's weekly rules add up. |
+| `only: CHILD \| DATES \| ADULTS` | An exception. On these dates, only these adults may take the child, and the weekly rules don't count. Write `nobody` to allow no one. |
+| `never: CHILD \| ADULTS` | A prohibition. These adults may never take the child, whatever any other line says. |
+
+## Lines
+The file is UTF-8, and may begin with a byte order mark. A line ends with LF or CR LF, which the
+last may leave out. No line, not even a comment, may hold a control character other than a tab, a
+Unicode line or paragraph separator, or a mark that changes the direction of text.
+
+```text
+line      = nothing | "#" anything | statement
+statement = "class"  ":" name
+          | "child"  ":" name "|" name
+          | "adult"  ":" name [ "|" note ]
+          | "weekly" ":" name "|" days "|" names
+          | "only"   ":" name "|" dates "|" ( names | "nobody" )
+          | "never"  ":" name "|" names
+names     = name { "," name }
+days      = day [ "to" day ] { "," day [ "to" day ] }
+dates     = date [ "to" date ] { "," date [ "to" date ] }
+```
+
+- Spaces (tabs and Unicode's other spaces too) may surround any part, and have to surround `to`.
+- The quoted words and the days may be in upper or lower case.
+- A **day** is `Monday` to `Sunday`, or its first three letters.
+- A **date** is YYYY-MM-DD, and has to be in the calendar.
+- A range includes both ends, and can't run backward. The week begins on Monday.
+- A **note** is any text that isn't empty and has no `|`, `:` or `#`.
+- A **name** has no `|`, `:`, `#` or comma, has at least one letter or digit, and isn't `nobody`.
+  It matches another if they differ only in case, in the spaces around or the number of spaces
+  between words, in `'` against `’`, in invisible characters, or in how an accent is encoded.

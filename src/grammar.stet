@@ -1,0 +1,147 @@
+// Parses one line of the permission file, as the section "Lines" of GRAMMAR.md specifies.
+import time { Date }
+import unicode
+import ./names { Name }
+import ./rules { Adult, Period, Weekday }
+
+pub type Statement =
+  | classroom(Name)
+  | child(name: Name, classroom: Name)
+  | adult(Adult)
+  | weekly(child: Name, days: List<Weekday>, adults: List<Name>)
+  | exception(child: Name, periods: List<Period>, adults: List<Name>)
+  | prohibition(child: Name, adults: List<Name>)
+
+pub table Keyword | word: Str | form: Str {
+  classroom       | "class"   | "CLASSROOM"
+  child           | "child"   | "CHILD | CLASSROOM"
+  adult           | "adult"   | "ADULT | NOTE, or without the | and the note"
+  weekly          | "weekly"  | "CHILD | DAYS | ADULTS"
+  exception       | "only"    | "CHILD | DATES | ADULTS"
+  prohibition     | "never"   | "CHILD | ADULTS"
+}
+
+pub type SyntaxError =
+  | not_utf8
+  | control_character
+  | unknown_keyword
+  | second_colon
+  | hash
+  | wrong_form(Keyword)
+  | missing_name
+  | comma_in_name(Text)
+  | misplaced_nobody
+  | bad_day(Text)
+  | bad_date(Text)
+  | backward_range(Text)
+
+pub fn SyntaxError.message(self) -> Text {
+  match self {
+    :not_utf8 => "this isn't UTF-8 text. Save the file as plain text, with the encoding UTF-8"
+    :control_character => "there's a hidden control character here. Type the line again"
+    :unknown_keyword =>
+      "a line has to begin with class:, child:, adult:, weekly:, only:, never: or #"
+    :second_colon => "a line can have only one colon. Have two lines run together?"
+    :hash => "a # can only begin a line. Put a comment on a line of its own"
+    :wrong_form(keyword) => "write this line as {keyword.word}: {keyword.form}"
+    :missing_name => "a name is missing, or has no letter or digit"
+    :comma_in_name(text) => "\"{text}\" has to be one name, with no comma"
+    :misplaced_nobody => "\"nobody\" can only stand by itself, at the end of an only: line"
+    :bad_day(text) => "\"{text}\" isn't a day or a range of days, such as Tue or Mon to Fri"
+    :bad_date(text) => "\"{text}\" isn't a real date or a range of dates, such as 2027-01-18 or 2027-01-18 to 2027-01-22"
+    :backward_range(text) => "\"{text}\" ends before it begins"
+  }
+}
+
+// Returns none for a blank line or a comment.
+pub fn parse_line(bytes: [u8]) -> Statement? {
+  line = bytes.utf8() else fail SyntaxError.not_utf8
+
+  // Comments are tested too. An editor may show such a character as a line break, and what looks
+  // like a prohibition on the next line would then be part of the comment.
+  if line.chars.any(c => c != '\t' and c.is_unsafe_to_print()) {
+    fail SyntaxError.control_character
+  }
+
+  text = unicode.trim(line)
+  if text.is_empty() or text.starts_with("#") { return none }
+  parse_statement(text)
+}
+
+fn parse_statement(text: Str) -> Statement {
+  (head, some(body)) = text.cut(':') else fail SyntaxError.unknown_keyword
+  word = unicode.trim(head).lower_ascii()
+  keyword =
+    Keyword.all.first_where(known => known.word == word) else fail SyntaxError.unknown_keyword
+  if body.has(':') { fail SyntaxError.second_colon }
+  if body.has('#') { fail SyntaxError.hash }
+
+  fields = body.split('|').map(field => names.single_spaced(field))
+  match (keyword, fields[..]) {
+    (:classroom, [name]) => :classroom(parse_name(name))
+    (:child, [name, classroom]) => :child(parse_name(name), parse_name(classroom))
+    (:adult, [name]) => :adult(Adult { name: parse_name(name) })
+    (:adult, [name, note]) if not note.is_empty() => :adult(Adult { name: parse_name(name), note })
+    (:weekly, [child, days, adults]) =>
+      :weekly(parse_name(child), parse_days(days), parse_names(adults))
+    (:exception, [child, dates, adults]) =>
+      :exception(parse_name(child), parse_dates(dates), parse_names_or_nobody(adults))
+    (:prohibition, [child, adults]) => :prohibition(parse_name(child), parse_names(adults))
+    else => fail SyntaxError.wrong_form(keyword)
+  }
+}
+
+fn parse_name(text: Str) -> Name {
+  if text.has(',') { fail SyntaxError.comma_in_name(text) }
+  name = Name(text)
+  if not name.key.chars.any(c => unicode.is_letter(c) or unicode.is_digit(c)) {
+    fail SyntaxError.missing_name
+  }
+
+  if name.key == "nobody" { fail SyntaxError.misplaced_nobody }
+  name
+}
+
+fn parse_names(text: Str) -> List<Name> { text.split(',').map(name => parse_name(name)) }
+
+fn parse_names_or_nobody(text: Str) -> List<Name> {
+  if text.equals_no_case_ascii("nobody") { [] } else { parse_names(text) }
+}
+
+fn parse_days(text: Str) -> List<Weekday> {
+  var days = List<Weekday>()
+  for range in text.split(',') {
+    (first, last) = parse_range(range, weekday_named) else fail SyntaxError.bad_day(range.trim())
+    if last < first { fail SyntaxError.backward_range(range.trim()) }
+    for day in first..=last { days.push_unique(day) }
+  }
+
+  days
+}
+
+fn weekday_named(word: Str) -> Weekday? {
+  index = try rules.weekday_names.find_where(name => {
+    word.equals_no_case_ascii(name) or word.equals_no_case_ascii(name.first_bytes(3))
+  })
+
+  index + 1
+}
+
+fn parse_dates(text: Str) -> List<Period> {
+  text.split(',').map(range => {
+    (first, last) =
+      parse_range(range, word => Date.parse(word)) else fail SyntaxError.bad_date(range.trim())
+    if last.is_before(first) { fail SyntaxError.backward_range(range.trim()) }
+    Period { first, last }
+  })
+}
+
+// Parses "A to B", or "A", which means "A to A".
+fn parse_range<T: Plain>(text: Str, parse_end: fn(Str) -> T?) -> (T, T)? {
+  match text.words().list() {
+    [single] => parse_end(single).map(end => (end, end))
+    [first, to, last] if to.equals_no_case_ascii("to") =>
+      (try parse_end(first), try parse_end(last))
+    else => none
+  }
+}
