@@ -24,7 +24,7 @@ never: Mia Chen | Rick Doyle
 | `never: CHILD \| ADULTS` | A prohibition. These adults may never take the child, whatever any other line says. |
 
 ## Lines
-The file is UTF-8, and may begin with a byte order mark. A line ends with LF or CR LF, which the
+The file is UTF-8, and may begin with a byte order mark. A line ends with LF or CR LF, whose LF the
 last may leave out. No line, not even a comment, may hold a control character other than a tab, a
 Unicode line or paragraph separator, or a mark that changes the direction of text.
 
@@ -50,3 +50,15 @@ dates     = date [ "to" date ] { "," date [ "to" date ] }
 - A **name** has no `|`, `:`, `#` or comma, has at least one letter or digit, and isn't `nobody`.
   It matches another if they differ only in case, in the spaces around or the number of spaces
   between words, in `'` against `’`, in invisible characters, or in how an accent is encoded.
+
+## The whole file
+Lines may come in any order. Classrooms, children and adults are three separate sets of names, so a
+child may share a name with an adult.
+
+1. Every name that's used has to be declared by a `class`, `child` or `adult` line.
+2. No two declarations in one set may have the same letters and digits, ignoring case and accents.
+   Otherwise `José García` could be prohibited and still be allowed as `Jose Garcia`. Tell
+   namesakes apart by adding to the name, as in `Sam Lee (aunt)`.
+3. No two `only` lines for one child may share a date.
+
+A file that breaks anything on this page, even for a date long past, gets no sheets.

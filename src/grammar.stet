@@ -1,4 +1,4 @@
-// Parses one line of the permission file, as the section "Lines" of GRAMMAR.md specifies.
+// Parses the lines of the permission file, as the section "Lines" of GRAMMAR.md specifies.
 import time { Date }
 import unicode
 import ./names { Name }
@@ -53,8 +53,24 @@ pub fn SyntaxError.message(self) -> Text {
   }
 }
 
+pub type Content = nothing | statement(Statement) | unreadable(SyntaxError)
+
+// Returns what each line holds, in order.
+pub fn parse(file: [u8]) -> List<Content> {
+  split_lines(file).map(line => {
+    statement = parse_line(line) catch e { return :unreadable(e) }
+    if statement is some(found) { :statement(found) } else { :nothing }
+  })
+}
+
+// This works on bytes, so that a line that isn't UTF-8 can be pointed to.
+pub fn split_lines(file: [u8]) -> List<[u8]> {
+  body = file.strip_prefix("\u{feff}") else file
+  body.split('\n').map(line => line.strip_suffix("\r") else line)
+}
+
 // Returns none for a blank line or a comment.
-pub fn parse_line(bytes: [u8]) -> Statement? {
+fn parse_line(bytes: [u8]) -> Statement? {
   line = bytes.utf8() else fail SyntaxError.not_utf8
 
   // Comments are tested too. An editor may show such a character as a line break, and what looks

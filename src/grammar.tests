@@ -92,3 +92,13 @@ test "dates" {
   backward = "2027-01-05 to 2027-01-04"
   expect parse_line("only: Mia | {backward} | Al") fails :backward_range(backward)
 }
+
+test "a file may have a byte order mark, CR LF, and no ending on its last line" {
+  expected: List<Content> = [
+    :statement(:classroom(Name("A"))),
+    :nothing,
+    :unreadable(:unknown_keyword),
+    :statement(:classroom(Name("B"))),
+  ]
+  expect parse("\u{feff}class: A\r\n\r\noops\nclass: B") == expected
+}

@@ -1,0 +1,194 @@
+// Finds every mistake in a file: the lines that can't be read, and those that break the section
+// "The whole file" of GRAMMAR.md.
+import time { Date }
+import ./grammar { Content, Statement, SyntaxError }
+import ./names { Name }
+import ./rules { Period }
+
+pub table Role | noun: Str   | keyword: Str {
+  classroom    | "classroom" | "class"
+  child        | "child"     | "child"
+  adult        | "adult"     | "adult"
+}
+
+pub data Mention { role: Role, name: Name }
+pub data Declaration { name: Name, line_number: Int }
+
+pub type Problem =
+  | unreadable(SyntaxError)
+  | unknown(Mention, alike: Declaration?)
+  | declared_again(Mention, earlier: Declaration)
+  | overlap(date: Date, earlier_line_number: Int)
+
+pub data Mistake { line_number: Int, problem: Problem }
+
+pub fn Problem.message(self) -> Text {
+  match self {
+    :unreadable(error) => error.message()
+    :unknown(used, some(alike)) => "there's no {used.role.noun} called \"{used.name.text}\". Did you mean \"{alike.name.text}\", on line {alike.line_number}?"
+    :unknown(used, none) => "there's no {used.role.noun} called \"{used.name.text}\". Check the spelling, or add the missing {used.role.keyword}: line"
+    :declared_again(again, earlier) => "line {earlier.line_number} already has the {again.role.noun} \"{earlier.name.text}\". Remove one, or if they're different, add something to one name"
+    :overlap(date, line_number) =>
+      "line {line_number} is also an exception for this child on {date}. Give each date just one"
+  }
+}
+
+// Returns the mistakes in the order of their lines.
+pub fn find(lines: [Content]) -> List<Mistake> {
+  claim every index, line in lines {
+    if line is :unreadable(_) { points_to(result, index) }
+  }
+
+  claim every index, line in lines {
+    if has_unknown_name(line, lines) { points_to(result, index) }
+  }
+
+  var mistakes = unreadable_lines(lines) + repeats(lines) + unknown_names(lines) + overlaps(lines)
+  mistakes.sort_by(mistake => mistake.line_number)
+  mistakes
+}
+
+pub spec fn points_to(mistakes: [Mistake], index: Int) -> Bool {
+  any mistake in mistakes { mistake.line_number == index + 1 }
+}
+
+pub spec fn has_unknown_name(line: Content, lines: [Content]) -> Bool {
+  any used in used_by(line) { not is_declared(used.role, used.name.key, lines) }
+}
+
+spec fn is_declared(role: Role, key: Str, lines: [Content]) -> Bool {
+  any line in lines {
+    declared_by(line) is some(declared) and declared.role == role and declared.name.key == key
+  }
+}
+
+fn unreadable_lines(lines: [Content]) -> List<Mistake> {
+  claim every index, line in lines {
+    if line is :unreadable(_) { points_to(result, index) }
+  }
+
+  var mistakes = List<Mistake>()
+  for index, line in lines {
+    invariant every at in 0..index {
+      if lines[at] is :unreadable(_) { points_to(mistakes, at) }
+    }
+
+    if line is :unreadable(error) {
+      mistakes.push(Mistake { line_number: index + 1, problem: :unreadable(error) })
+    }
+  }
+
+  mistakes
+}
+
+fn declared_by(line: Content) -> Mention? {
+  :statement(statement) = line else return none
+  match statement {
+    :classroom(name) => Mention { role: :classroom, name }
+    :child(name, _) => Mention { role: :child, name }
+    :adult(adult) => Mention { role: :adult, name: adult.name }
+    :weekly(..) | :exception(..) | :prohibition(..) => none
+  }
+}
+
+fn used_by(line: Content) -> List<Mention> {
+  :statement(statement) = line else return []
+  match statement {
+    :classroom(_) | :adult(_) => []
+    :child(_, classroom) => [Mention { role: :classroom, name: classroom }]
+    :weekly(child, _, adults) | :exception(child, _, adults) | :prohibition(child, adults) => {
+      [Mention { role: :child, name: child }] + adults.map(name => Mention { role: :adult, name })
+    }
+  }
+}
+
+// The first declaration of each outline.
+fn by_outline(lines: [Content]) -> Map<(Role, Text), Declaration> {
+  var declarations = Map<(Role, Text), Declaration>()
+  for index, line in lines {
+    Mention { role, name } = declared_by(line) else continue
+    _ = declarations.get_or_insert((role, name.outline()), Declaration {
+      name,
+      line_number: index + 1,
+    })
+  }
+
+  declarations
+}
+
+fn repeats(lines: [Content]) -> List<Mistake> {
+  declarations = by_outline(lines)
+  var mistakes = List<Mistake>()
+  for index, line in lines {
+    declared = declared_by(line) else continue
+    if declarations.get((declared.role, declared.name.outline())) is some(first)
+        and first.line_number <= index {
+      mistakes.push(Mistake { line_number: index + 1, problem: :declared_again(declared, first) })
+    }
+  }
+
+  mistakes
+}
+
+fn unknown_names(lines: [Content]) -> List<Mistake> {
+  claim every index, line in lines {
+    if has_unknown_name(line, lines) { points_to(result, index) }
+  }
+
+  known = known_names(lines)
+  declarations = by_outline(lines)
+  var mistakes = List<Mistake>()
+  for index, line in lines {
+    invariant every at in 0..index {
+      if has_unknown_name(lines[at], lines) { points_to(mistakes, at) }
+    }
+
+    unknown = used_by(line).filter(used => not known.has((used.role, used.name.key)))
+    mistakes.append(unknown.map(used => {
+      alike = declarations.get((used.role, used.name.outline()))
+      Mistake { line_number: index + 1, problem: :unknown(used, alike) }
+    }))
+  }
+
+  mistakes
+}
+
+fn known_names(lines: [Content]) -> Set<(Role, Text)> {
+  claim every known in result { is_declared(known.0, known.1, lines) }
+
+  Set.of(lines.filter_map(declared_by).map(declared => (declared.role, declared.name.key)))
+}
+
+data DatedLine { line_number: Int, periods: List<Period> }
+
+fn overlaps(lines: [Content]) -> List<Mistake> {
+  var mistakes = List<Mistake>(), by_child = Map<Text, List<DatedLine>>()
+  for index, line in lines {
+    :statement(:exception(child, periods, _)) = line else continue
+    edit earlier_lines = by_child.get_or_insert(child.key, [])
+    for earlier in earlier_lines {
+      date = shared_date(earlier.periods, periods) else continue
+      mistakes.push(Mistake {
+        line_number: index + 1,
+        problem: :overlap(date, earlier.line_number),
+      })
+
+      break
+    }
+
+    earlier_lines.push(DatedLine { line_number: index + 1, periods })
+  }
+
+  mistakes
+}
+
+fn shared_date(these: [Period], those: [Period]) -> Date? {
+  for this in these {
+    for that in those {
+      start = max(this.first, that.first)
+      if start <= min(this.last, that.last) { return start }
+    }
+  }
+
+  none
+}

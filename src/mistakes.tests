@@ -1,0 +1,74 @@
+// The lines of a test begin at line 6.
+const people = """
+  class: Room 4
+  child: Mia | Room 4
+  child: Leo | Room 4
+  adult: José García
+  adult: Al
+  """
+
+fn messages(lines: [Str]) -> List<Text> {
+  file = "{people}\n{lines.join("\n")}"
+  find(grammar.parse(file)).map(mistake => "{mistake.line_number}: {mistake.problem.message()}")
+}
+
+test "a name may be used before it's declared, and in another case" {
+  expect messages(["never: zoe | BO", "child: Zoe | room 5", "adult: Bo", "class: Room 5"])
+    .is_empty()
+}
+
+test "a child may share a name with an adult, but can't stand in for one" {
+  expect messages(["adult: Leo", "never: Leo | Leo"]).is_empty()
+  expect messages(["never: Al | Mia"]) == [
+    "6: there's no child called \"Al\". Check the spelling, or add the missing child: line",
+    "6: there's no adult called \"Mia\". Check the spelling, or add the missing adult: line",
+  ]
+}
+
+test "every kind of rule has to name known people" {
+  rule = each("weekly: Mia | Mon", "only: Mia | 1999-01-01", "never: Mia")
+  expect messages(["{rule} | Al, Bo"])
+    == ["6: there's no adult called \"Bo\". Check the spelling, or add the missing adult: line"]
+  expect messages(["{rule.replace("Mia", "Mya")} | Al"])
+    == ["6: there's no child called \"Mya\". Check the spelling, or add the missing child: line"]
+}
+
+test "an unknown classroom doesn't make its child unknown" {
+  expect messages(["child: Zoe | Room 44", "never: Zoe | Al"]) == [
+    "6: there's no classroom called \"Room 44\". Check the spelling, or add the missing class: line",
+  ]
+}
+
+test "a near miss is suggested, and never assumed" {
+  expect messages(["never: Mia | Jose Garcia"])
+    == ["6: there's no adult called \"Jose Garcia\". Did you mean \"José García\", on line 4?"]
+}
+
+test "nobody can be declared twice, even with another spelling" {
+  advice = "Remove one, or if they're different, add something to one name"
+  name = each("José García", "JOSÉ  GARCÍA", "Jose Garcia", "José-García")
+  expect messages(["adult: {name}"])
+    == ["6: line 4 already has the adult \"José García\". {advice}"]
+  expect messages(["child: mia | Room 4"]) == ["6: line 2 already has the child \"Mia\". {advice}"]
+  expect messages(["class: Room4"]) == ["6: line 1 already has the classroom \"Room 4\". {advice}"]
+  expect messages(["adult: José García (uncle)"]).is_empty()
+}
+
+test "two exceptions for a child can't share a date" {
+  first = "only: Mia | 2027-01-04, 2027-01-11 to 2027-01-15 | Al"
+  (dates, date) = each(
+    ("2027-01-15 to 2027-01-20", "2027-01-15"),
+    ("2027-01-05 to 2027-01-11", "2027-01-11"),
+    ("2027-01-01, 2027-01-13", "2027-01-13"),
+    ("2027-01-10 to 2028-01-01", "2027-01-11"),
+  )
+  expect messages([first, "only: MIA | {dates} | nobody"])
+    == ["7: line 6 is also an exception for this child on {date}. Give each date just one"]
+  expect messages([first, "only: Leo | {dates} | nobody"]).is_empty()
+  expect messages([first, "only: Mia | 2027-01-05 to 2027-01-10, 2027-01-16 | Al"]).is_empty()
+}
+
+test "all the mistakes are found at once, in order" {
+  file = "never: Mia | Al\n\nclass: A\nclass: A\nnevr\nchild: Mia | A"
+  expect find(grammar.parse(file)).map(mistake => mistake.line_number) == [1, 4, 5]
+}
