@@ -1,0 +1,123 @@
+// Gathers a file's lines into classrooms and children, unless the file has a mistake.
+import ./grammar { Content }
+import ./mistakes { Mistake }
+import ./names { Name }
+import ./rules { Adult, Child, Exception, WeeklyRule }
+
+pub data School { classrooms: List<Name>, children: List<Child> }
+pub data Refused { mistakes: List<Mistake> }
+
+pub fn build(lines: [Content]) -> School {
+  // A line that can't be understood, or that names someone unknown, is never passed over.
+  claim if succeeds {
+    every line in lines {
+      line is not :unreadable(_) and not mistakes.has_unknown_name(line, lines)
+    }
+  }
+
+  // No prohibition is lost on the way from the file to the child.
+  claim if succeeds {
+    every child in result.children { has_prohibitions(child, lines) }
+  }
+
+  // Nor is any child or classroom.
+  claim if succeeds {
+    every line in lines {
+      if line is :statement(:child(name, classroom)) {
+        any child in result.children { child.name == name and child.classroom == classroom }
+      }
+    }
+  }
+
+  claim if succeeds {
+    every child in result.children {
+      any room in result.classrooms { room.key == child.classroom.key }
+    }
+  }
+
+  found = mistakes.find(lines)
+  if not found.is_empty() { fail Refused { mistakes: found } }
+
+  adults = Directory(lines.filter_map(adult_of))
+  rules_by_child = lines.group_by(line => subject_of(line))
+  children = lines.filter_map(child_of).map(child => {
+    own_lines = rules_by_child.get(child.name.key) else []
+    prove every line in lines {
+      if subject_of(line) == child.name.key { own_lines.has(line) }
+    }
+
+    complete = with_rules(child, own_lines, adults)
+    prove has_prohibitions(complete, lines)
+    complete
+  })
+
+  School { classrooms: lines.filter_map(classroom_of), children }
+}
+
+pub spec fn has_prohibitions(child: Child, lines: [Content]) -> Bool {
+  every line in lines {
+    if line is :statement(:prohibition(subject, barred)) and subject.key == child.name.key {
+      every name in barred {
+        any adult in child.prohibited { adult.name.key == name.key }
+      }
+    }
+  }
+}
+
+fn classroom_of(line: Content) -> Name? {
+  if line is :statement(:classroom(name)) { name } else { none }
+}
+
+fn adult_of(line: Content) -> Adult? {
+  if line is :statement(:adult(adult)) { adult } else { none }
+}
+
+fn child_of(line: Content) -> Child? {
+  if line is :statement(:child(name, classroom)) { Child { name, classroom } } else { none }
+}
+
+// The key of the child whom a rule is about.
+fn subject_of(line: Content) -> Text? {
+  :statement(statement) = line else return none
+  match statement {
+    :weekly(child, _, _) | :exception(child, _, _) | :prohibition(child, _) => child.key
+    :classroom(_) | :child(..) | :adult(_) => none
+  }
+}
+
+fn with_rules(child: Child, own_lines: [Content], adults: Directory) -> Child {
+  claim result.name == child.name and result.classroom == child.classroom
+  claim has_prohibitions(result, own_lines)
+
+  weekly_rules = own_lines.filter_map(line => {
+    :statement(:weekly(_, days, named)) = line else return none
+    WeeklyRule { days, adults: adults.look_up(named) }
+  })
+
+  exceptions = own_lines.filter_map(line => {
+    :statement(:exception(_, periods, named)) = line else return none
+    Exception { periods, adults: adults.look_up(named) }
+  })
+
+  barred = own_lines.flat_map(line => barred_by(line))
+  Child { ..child, weekly_rules, exceptions, prohibited: adults.look_up(barred) }
+}
+
+fn barred_by(line: Content) -> List<Name> {
+  if line is :statement(:prohibition(_, barred)) { barred } else { [] }
+}
+
+type Directory { by_key: Map<Text, Adult> }
+  claim every key, adult in @by_key { adult.name.key == key }
+
+fn Directory.new(adults: [Adult]) -> Directory {
+  Directory { by_key: Map.of(adults, adult => (adult.name.key, adult)) }
+}
+
+fn Directory.look_up(self, named: [Name]) -> List<Adult> {
+  claim every name in named {
+    any adult in result { adult.name.key == name.key }
+  }
+
+  named.map(name => @by_key.get(name.key) else panic("a file with an unknown adult is refused"))
+}
