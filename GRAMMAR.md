@@ -60,5 +60,6 @@ child may share a name with an adult.
    Otherwise `José García` could be prohibited and still be allowed as `Jose Garcia`. Tell
    namesakes apart by adding to the name, as in `Sam Lee (aunt)`.
 3. No two `only` lines for one child may share a date.
+4. There has to be at least one classroom.
 
 A file that breaks anything on this page, even for a date long past, gets no sheets.

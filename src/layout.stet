@@ -29,7 +29,7 @@ fn pages(sheet: Sheet, date: Date) -> List<Text> {
   for index, body in bodies {
     page_number = "Page {index + 1} of {bodies.size}"
     subtitle = long_date(date).pad_end(page_width - page_number.size) + page_number
-    finished.push((title + [subtitle, line_of("=")] + body).join("\n") + "\n")
+    finished.push("{title.join("\n")}\n{subtitle}\n{line_of("=")}\n{body.join("\n")}\n")
   }
 
   finished
