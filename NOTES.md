@@ -16,3 +16,15 @@
 4. Every child is on their classroom's sheet, once. A child whom nobody may take has a warning.
 5. If a line can't be understood or names someone unknown, it's pointed to and no sheets are printed.
 6. The parser accepts just what GRAMMAR.md describes.
+
+## Other rules that a user would notice
+- Sheets come in the order of the `class` lines, and a classroom with no children still gets one.
+- Children are sorted by their names as written, ignoring case, accents, spaces and punctuation.
+- Names are printed as they were declared, and adults in the order that the rules name them.
+- A rule may name a prohibited adult without being a mistake. If that leaves an exception with
+  nobody, the child gets the warning, and the weekly rules don't come back.
+- A child who has an exception that day is marked "Change today".
+- Weekends and holidays are days like any other.
+- A page is 72 columns by at most 56 lines. Nothing is ever cut short, so a word that's wider than a
+  page, or a name or note that's longer than one, runs over.
+- A child's entry is only split if it's longer than a page. The name is then repeated.
