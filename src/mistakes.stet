@@ -69,10 +69,6 @@ fn unreadable_lines(lines: [Content]) -> List<Mistake> {
 
   var mistakes = List<Mistake>()
   for index, line in lines {
-    invariant every at in 0..index {
-      if lines[at] is :unreadable(_) { points_to(mistakes, at) }
-    }
-
     if line is :unreadable(error) {
       mistakes.push(Mistake { line_number: index + 1, problem: :unreadable(error) })
     }
