@@ -93,52 +93,90 @@ test "lost output is reported" with scenarios {
 }
 
 // The model's world is small, so that rules often meet. Its days run from Monday 28 December 2026.
-type Pupil = mia | leo
+table Pupil | classroom: Str {
+  mia       | "Owls"
+  leo       | "Owls"
+  zoe       | "Bees"
+}
+
 type Grownup = wei | grace | rick
+type Grownups = List<Grownup> where it.size > 0
 type DayIndex = Int where 0 <= it <= 8
 
+// Either end may come first. In a weekly rule, the ends are the weekdays of these days.
+type Spans = List<(DayIndex, DayIndex)> where 1 <= it.size <= 3
+
 const model_days: [DayIndex; 9] = [0, 1, 2, 3, 4, 5, 6, 7, 8]
+const model_people = """
+  class: Owls
+  class: Bees
+  child: mia | Owls
+  child: zoe | bees
+  child: leo | OWLS
+  adult: wei
+  adult: grace
+  adult: rick
+  """
 
 type ModelRule =
-  | weekly(Pupil, DayIndex, List<Grownup>, Grownup)
-  | only(Pupil, DayIndex, DayIndex, List<Grownup>)
-  | barred(Pupil, Grownup)
+  | weekly(Pupil, Spans, Grownups)
+  | only(Pupil, Spans, List<Grownup>)
+  | barred(Pupil, Grownups)
 
-fn date_text(day: DayIndex) -> Text {
+fn date_text(day: Int) -> Text {
   if day < 4 { "2026-12-{28 + day}" } else { "2027-01-0{day - 3}" }
 }
 
+fn day_text(day: Int) -> Text { ["Mon", "Tuesday", "wed", "Thu", "FRI", "Sat", "Sun"][day] }
+
+fn range_text(a: Int, b: Int, end_text: fn(Int) -> Text) -> Text {
+  if a == b { end_text(a) } else { "{end_text(min(a, b))} to {end_text(max(a, b))}" }
+}
+
+fn names_text(adults: [Grownup]) -> Text {
+  if adults.is_empty() { "nobody" } else { adults.map(adult => adult.name).join(",") }
+}
+
 fn line_for(rule: ModelRule) -> Text {
-  day_names = ["Mon", "Tuesday", "wed", "Thu", "FRI", "Sat", "Sun"]
   match rule {
-    :weekly(pupil, day, others, adult) => "weekly: {pupil.name} | {day_names[day % 7]} | {(others + [adult]).map(one => one.name).join(", ")}"
-    :only(pupil, a, b, adults) => {
-      named = if adults.is_empty() { "nobody" } else { adults.map(one => one.name).join(",") }
-      "only: {pupil.name} | {date_text(min(a, b))} to {date_text(max(a, b))} | {named}"
+    :weekly(pupil, spans, adults) => {
+      days = spans.map(((a, b)) => range_text(a % 7, b % 7, day_text))
+      "weekly: {pupil.name} | {days.join(", ")} | {names_text(adults)}"
     }
-    :barred(pupil, adult) => "never: {pupil.name.upper_ascii()} | {adult.name.upper_ascii()}"
+    :only(pupil, spans, adults) => {
+      dates = spans.map(((a, b)) => range_text(a, b, date_text))
+      "only: {pupil.name} | {dates.join(", ")} | {names_text(adults)}"
+    }
+    :barred(pupil, adults) => "never: {pupil.name} | {names_text(adults)}".upper_ascii()
   }
 }
 
+fn is_between(day: Int, a: Int, b: Int) -> Bool { a <= day <= b or b <= day <= a }
+
 fn exceptions_on(model: [ModelRule], pupil: Pupil, day: DayIndex) -> List<List<Grownup>> {
   model.filter_map(rule => {
-    :only(whose, a, b, adults) = rule else return none
-    if whose == pupil and min(a, b) <= day <= max(a, b) { adults } else { none }
+    :only(whose, spans, adults) = rule else return none
+    if whose == pupil and spans.any(((a, b)) => is_between(day, a, b)) { adults } else { none }
   })
 }
 
-// What the sheet should say, as one "child: row" for each row.
+fn has_clash(model: [ModelRule]) -> Bool {
+  Pupil.all.any(pupil => model_days.any(day => exceptions_on(model, pupil, day).size > 1))
+}
+
+// What the sheet should say, as one "classroom, child: row" for each row.
 fn expected_rows(model: [ModelRule], pupil: Pupil, day: DayIndex) -> List<Text> {
   var rows = List<Text>()
   exceptions = exceptions_on(model, pupil, day)
   for adult in Grownup.all {
     is_weekly = model.any(rule => {
-      :weekly(whose, weekday, others, last) = rule else return false
-      whose == pupil and weekday % 7 == day % 7 and (last == adult or others.has(adult))
+      :weekly(whose, spans, adults) = rule else return false
+      is_on_day = spans.any(((a, b)) => is_between(day % 7, a % 7, b % 7))
+      whose == pupil and is_on_day and adults.has(adult)
     })
 
     is_named = if exceptions.is_empty() { is_weekly } else { exceptions[0].has(adult) }
-    if model.has(:barred(pupil, adult)) {
+    if model.any(rule => rule is :barred(whose, adults) and whose == pupil and adults.has(adult)) {
       rows.push("!! NEVER WITH {adult.name}")
     } else if is_named {
       rows.push("May go with {adult.name}")
@@ -153,40 +191,71 @@ fn expected_rows(model: [ModelRule], pupil: Pupil, day: DayIndex) -> List<Text> 
     rows.push("Change today The usual weekly pickup does not apply.")
   }
 
-  rows.map(row => "{pupil.name}: {row}")
+  rows.map(row => "{pupil.classroom}, {pupil.name}: {row}")
+}
+
+fn expected_warnings(model: [ModelRule], day: DayIndex) -> List<Text> {
+  Pupil.all
+    .filter(pupil => expected_rows(model, pupil, day).any(row => row.contains("WARNING")))
+    .map(pupil => "pickup: warning: nobody may take {pupil.name} ({pupil.classroom})")
 }
 
 // Reads the rows back from the printed pages.
 fn printed_rows(output: Str) -> List<Text> {
-  var rows = List<Text>(), child = ""
-  for line in output.lines() {
-    if line.starts_with("!") or line.starts_with(" ") {
-      rows.push("{child}: {line.words().list().join(" ")}")
-    } else {
-      child = line
+  var rows = List<Text>()
+  for page in output.split('\u{c}') {
+    classroom = page.lines()[0].trim_prefix("PICKUP SHEET: ")
+    var child = ""
+    for line in page.lines()[3..] {
+      if line.starts_with("!") or line.starts_with(" ") {
+        rows.push("{classroom}, {child}: {line.words().list().join(" ")}")
+      } else {
+        child = line
+      }
     }
   }
 
   rows
 }
 
-test "the printed sheets match a simple model" (model: List<ModelRule>) with scenarios {
-  people = "class: A\nchild: mia | A\nchild: leo | A\nadult: wei\nadult: grace\nadult: rick"
-  has_clash =
-    Pupil.all.any(pupil => model_days.any(day => exceptions_on(model, pupil, day).size > 1))
-  with_tool(() => {
-    write_file("model.txt", "{model.map(line_for).join("\n")}\n{people}")
-    for day in model_days {
-      printed = run_command("model.txt {date_text(day)}")
-      if has_clash {
-        expect printed.exit_code == 1 and printed.stdout == ""
-      } else {
-        expected = Pupil.all.flat_map(pupil => expected_rows(model, pupil, day))
-        expect printed.exit_code == 0
-        expect printed_rows(printed.stdout).sorted() == expected.sorted()
-      }
+fn expect_sheets_to_match(model: [ModelRule]) {
+  lines = model.map(line_for)
+  half = lines.size / 2
+  write_file("model.txt", "{lines[..half].join("\n")}\n{model_people}\n{lines[half..].join("\n")}")
+  for day in model_days {
+    printed = run_command("model.txt {date_text(day)}")
+    if has_clash(model) {
+      expect printed.exit_code == 1 and printed.stdout == ""
+    } else {
+      expected = Pupil.all.flat_map(pupil => expected_rows(model, pupil, day))
+      warnings = printed.stderr.lines().map(line => copy line)
+      expect printed.exit_code == 0
+      expect printed_rows(printed.stdout).sorted() == expected.sorted()
+      expect warnings.sorted() == expected_warnings(model, day).sorted()
     }
+  }
+}
+
+test "the printed sheets match a simple model" (model: List<ModelRule>) with scenarios {
+  // Most long models have a clash and are refused, so each is also tried without its clashes.
+  var accepted = List<ModelRule>()
+  for rule in model {
+    if not has_clash(accepted + [rule]) { accepted.push(rule) }
+  }
+
+  with_tool(() => {
+    expect_sheets_to_match(accepted)
+    if accepted != model { expect_sheets_to_match(model) }
   })
+}
+
+test "every day, date and adult in a line's lists counts" with scenarios {
+  with_tool(() => expect_sheets_to_match([
+    :weekly(:mia, [(0, 0), (2, 4), (6, 6)], [:wei, :rick]),
+    :only(:mia, [(7, 8), (0, 0), (3, 3)], [:rick, :grace]),
+    :weekly(:zoe, [(0, 6)], [:wei, :grace, :rick]),
+    :barred(:zoe, [:grace, :rick]),
+  ]))
 }
 
 // Returns false if the file is refused.
