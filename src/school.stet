@@ -1,5 +1,9 @@
 // Gathers a file's lines into classrooms and children, unless the file has a mistake.
+part proofs/school
+
+import time { Date }
 import ./grammar { Content }
+import ./meaning { has_adult, has_name }
 import ./mistakes { Mistake }
 import ./names { Name }
 import ./rules { Adult, Child, Exception, WeeklyRule }
@@ -20,7 +24,14 @@ pub fn build(lines: [Content]) -> School {
     every child in result.children { has_prohibitions(child, lines) }
   }
 
-  // Nor is any child or classroom.
+  // Each child has just the rules that the file gives them.
+  claim if succeeds {
+    every child in result.children {
+      has_rules_of(child, lines) and has_declared_adults(child, lines)
+    }
+  }
+
+  // No child or classroom is lost.
   claim if succeeds {
     every line in lines {
       if line is :statement(:child(name, classroom)) {
@@ -48,6 +59,10 @@ pub fn build(lines: [Content]) -> School {
 
     complete = with_rules(child, own_lines, adults)
     prove has_prohibitions(complete, lines)
+    prove every line in own_lines { lines.has(line) and subject_of(line) == child.name.key }
+    proof other_lines_are_irrelevant(complete, own_lines, lines)
+    prove has_rules_of(complete, lines)
+    prove has_declared_adults(complete, lines)
     complete
   })
 
@@ -62,6 +77,44 @@ pub spec fn has_prohibitions(child: Child, lines: [Content]) -> Bool {
       }
     }
   }
+}
+
+// On every date, the child's rules name the same adults as the lines about that child do.
+pub spec fn has_rules_of(child: Child, lines: [Content]) -> Bool {
+  has_weekly_rules_of(child, lines) and has_exceptions_of(child, lines) and every key: Text {
+    has_adult(child.prohibited, key) == meaning.prohibits(lines, child.name.key, key)
+  }
+}
+
+spec fn has_weekly_rules_of(child: Child, lines: [Content]) -> Bool {
+  every date: Date {
+    every key: Text {
+      meaning.weekly_rule_names(lines, child.name.key, key, date)
+        == any rule in child.weekly_rules {
+          rule.days.has(date.weekday()) and has_adult(rule.adults, key)
+        }
+    }
+  }
+}
+
+spec fn has_exceptions_of(child: Child, lines: [Content]) -> Bool {
+  every date: Date {
+    meaning.has_exception(lines, child.name.key, date)
+        == (any exception in child.exceptions { meaning.has_date(exception.periods, date) })
+      and every key: Text {
+        meaning.exception_names(lines, child.name.key, key, date)
+          == any exception in child.exceptions {
+            meaning.has_date(exception.periods, date) and has_adult(exception.adults, key)
+          }
+      }
+  }
+}
+
+// Every adult in the child's rules is as the file declares them.
+pub spec fn has_declared_adults(child: Child, lines: [Content]) -> Bool {
+  meaning.declares_all(lines, child.prohibited)
+    and (every rule in child.weekly_rules { meaning.declares_all(lines, rule.adults) })
+    and every exception in child.exceptions { meaning.declares_all(lines, exception.adults) }
 }
 
 fn classroom_of(line: Content) -> Name? {
@@ -86,8 +139,13 @@ fn subject_of(line: Content) -> Text? {
 }
 
 fn with_rules(child: Child, own_lines: [Content], adults: Directory) -> Child {
+  proved require every line in own_lines { subject_of(line) == child.name.key }
   claim result.name == child.name and result.classroom == child.classroom
   claim has_prohibitions(result, own_lines)
+  claim has_rules_of(result, own_lines)
+  claim adults.has_all(result.prohibited)
+  claim every rule in result.weekly_rules { adults.has_all(rule.adults) }
+  claim every exception in result.exceptions { adults.has_all(exception.adults) }
 
   weekly_rules = own_lines.filter_map(line => {
     :statement(:weekly(_, days, named)) = line else return none
@@ -114,10 +172,17 @@ fn Directory.new(adults: [Adult]) -> Directory {
   Directory { by_key: Map.of(adults, adult => (adult.name.key, adult)) }
 }
 
+spec fn Directory.has_all(self, adults: [Adult]) -> Bool {
+  every adult in adults { @by_key.get(adult.name.key) == adult }
+}
+
 fn Directory.look_up(self, named: [Name]) -> List<Adult> {
   claim every name in named {
     any adult in result { adult.name.key == name.key }
   }
+
+  claim every key: Text { has_adult(result, key) == has_name(named, key) }
+  claim @has_all(result)
 
   named.map(name => @by_key.get(name.key) else panic("a file with an unknown adult is refused"))
 }

@@ -1,6 +1,9 @@
 // What each classroom's sheet says on a given date. layout.stet decides how it looks.
+part proofs/sheets
+
 import time { Date }
 import ./grammar { Content }
+import ./meaning { has_adult }
 import ./mistakes
 import ./names { Name }
 import ./rules { Adult, Child }
@@ -26,6 +29,13 @@ pub fn prepare(lines: [Content], date: Date) -> List<Sheet> {
     }
   }
 
+  // Each entry shows just what the file's lines say of that child on this date.
+  claim if succeeds {
+    every sheet in result {
+      every entry in sheet.entries { follows_file(entry, lines, date) }
+    }
+  }
+
   // Every child in the file is on their classroom's sheet.
   claim if succeeds {
     every line in lines {
@@ -45,6 +55,17 @@ pub spec fn respects_prohibitions(entry: Entry, lines: [Content]) -> Bool {
       }
     }
   }
+}
+
+pub spec fn follows_file(entry: Entry, lines: [Content], date: Date) -> Bool {
+  child = entry.child.key
+  entry.has_exception == meaning.has_exception(lines, child, date)
+    and meaning.declares_all(lines, entry.allowed)
+    and meaning.declares_all(lines, entry.prohibited)
+    and every adult: Text {
+      has_adult(entry.allowed, adult) == meaning.allows(lines, child, adult, date)
+        and has_adult(entry.prohibited, adult) == meaning.prohibits(lines, child, adult)
+    }
 }
 
 pub spec fn is_listed(child: Name, classroom: Name, sheets: [Sheet]) -> Bool {
@@ -73,9 +94,13 @@ fn sheet_for(classroom: Name, children: [Child], date: Date) -> Sheet {
 }
 
 spec fn describes(entry: Entry, child: Child, date: Date) -> Bool {
-  entry.child == child.name and every adult: Adult {
-    entry.allowed.has(adult) == rules.may_take(adult, child, date)
-  }
+  entry.child == child.name
+    and entry.has_exception
+      == (any exception in child.exceptions { rules.is_dated(exception, date) })
+    and every adult: Adult {
+      entry.allowed.has(adult) == rules.may_take(adult, child, date)
+        and entry.prohibited.has(adult) == child.prohibited.has(adult)
+    }
 }
 
 fn entry_for(child: Child, date: Date) -> Entry {

@@ -1,0 +1,55 @@
+part of sheets
+
+proof fn entry_follows_file(entry: Entry, child: Child, lines: [Content], date: Date) {
+  about describes(entry, child, date), school.has_rules_of(child, lines)
+
+  require describes(entry, child, date)
+  require school.has_rules_of(child, lines), school.has_declared_adults(child, lines)
+
+  claim follows_file(entry, lines, date)
+
+  prove entry.has_exception == meaning.has_exception(lines, child.name.key, date)
+  prove every key: Text {
+    has_adult(entry.allowed, key) == meaning.allows(lines, child.name.key, key, date)
+  } by {
+    prove has_adult(child.prohibited, key) == meaning.prohibits(lines, child.name.key, key)
+    prove meaning.weekly_rule_names(lines, child.name.key, key, date)
+      == any rule in child.weekly_rules {
+        rule.days.has(date.weekday()) and has_adult(rule.adults, key)
+      }
+
+    prove meaning.exception_names(lines, child.name.key, key, date)
+      == any exception in child.exceptions {
+        meaning.has_date(exception.periods, date) and has_adult(exception.adults, key)
+      }
+
+    allowed_by_name(entry.allowed, child, key, date)
+  }
+}
+
+// This is `rules.may_take` for a name, which is how the file's lines refer to an adult.
+proof fn allowed_by_name(allowed: [Adult], child: Child, key: Str, date: Date) {
+  require every adult: Adult { allowed.has(adult) == rules.may_take(adult, child, date) }
+  claim has_adult(allowed, key)
+    == if has_adult(child.prohibited, key) {
+      false
+    } else if any exception in child.exceptions { rules.is_dated(exception, date) } {
+      any exception in child.exceptions {
+        meaning.has_date(exception.periods, date) and has_adult(exception.adults, key)
+      }
+    } else {
+      any rule in child.weekly_rules {
+        rule.days.has(date.weekday()) and has_adult(rule.adults, key)
+      }
+    }
+
+  prove every exception in child.exceptions {
+    every adult in exception.adults { allowed.has(adult) == rules.may_take(adult, child, date) }
+  }
+
+  prove every rule in child.weekly_rules {
+    every adult in rule.adults { allowed.has(adult) == rules.may_take(adult, child, date) }
+  }
+
+  prove every adult in allowed { rules.may_take(adult, child, date) }
+}
