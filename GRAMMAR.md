@@ -50,6 +50,7 @@ dates     = date [ "to" date ] { "," date [ "to" date ] }
 - A **name** has no `|`, `:`, `#` or comma, has at least one letter or digit, and isn't `nobody`.
   It matches another if they differ only in case, in the spaces around or the number of spaces
   between words, in `'` against `’`, in invisible characters, or in how an accent is encoded.
+  Case pairs I with i, and never with the Turkish ı.
 
 ## The whole file
 Lines may come in any order. Classrooms, children and adults are three separate sets of names, so a
@@ -58,7 +59,8 @@ child may share a name with an adult.
 1. Every name that's used has to be declared by a `class`, `child` or `adult` line.
 2. No two declarations in one set may have the same letters and digits, ignoring case and accents.
    Otherwise `José García` could be prohibited and still be allowed as `Jose Garcia`. Tell
-   namesakes apart by adding to the name, as in `Sam Lee (aunt)`.
+   namesakes apart by adding to the name, as in `Sam Lee (aunt)`. Here đ, ð, ħ, ı, ł, ø and ŧ
+   count as d, d, h, i, l, o and t with an accent.
 3. No two `only` lines for one child may share a date.
 4. There has to be at least one classroom.
 

@@ -28,9 +28,21 @@ pub fn Name.outline(self) -> Text {
   for c in unicode.fold_full(unicode.nfkd(@key)).chars {
     is_accent = c is '\u{300}'..='\u{36f}'
     if not (is_accent or c.is_space() or unicode.is_punctuation_or_symbol(c)) {
-      outline.push_char(c)
+      outline.push_char(plain_letter(c))
     }
   }
 
   outline
+}
+
+// Unicode doesn't split these into a letter and an accent, but people type the plain letter for
+// them. The capital of ð looks just like that of đ, and the capital of ı is I.
+table plain_letter(c: Char) -> Char {
+  'đ' or 'ð' => 'd'
+  'ħ'        => 'h'
+  'ı'        => 'i'
+  'ł'        => 'l'
+  'ø'        => 'o'
+  'ŧ'        => 't'
+  else       => c
 }

@@ -20,6 +20,32 @@ test "accents, punctuation and gaps change the key, but not the outline" {
   expect name.outline() == "seanoneil"
 }
 
+test "a stroke through a letter counts as an accent" {
+  (marked, plain) = each(
+    ("Łukasz", "Lukasz"),
+    ("Søren", "Soren"),
+    ("Đức", "Duc"),
+    ("Ðức", "Duc"),
+    ("Ħili", "Hili"),
+    ("Máhŧŧe", "Mahtte"),
+  )
+
+  expect Name(marked).key != Name(plain).key
+  expect Name(marked).outline() == Name(plain).outline()
+}
+
+test "no letter's outline depends on its case" {
+  expect Name("Işık").outline() == Name("IŞIK").outline()
+  expect Name("İpek").outline() == Name("ipek").outline()
+  for code in 0..0x20000 {
+    letter = Char.of(u32(code)) else continue
+    if not (unicode.is_lower(letter) or unicode.is_upper(letter)) { continue }
+    outline = Name("{letter}").outline()
+    expect Name(unicode.upper("{letter}")).outline() == outline
+    expect Name(unicode.lower("{letter}")).outline() == outline
+  }
+}
+
 test "digits and the vowels of other scripts are part of the outline" {
   expect Name("Room 1").outline() != Name("Room 2").outline()
   expect Name("कमल").outline() != Name("कुमल").outline()

@@ -18,6 +18,22 @@ test "each classroom lists its own children in alphabetical order, even if it ha
   expect listed == ["Owls: ada, Émile, Zoe", "Bees: ", "Ants: Leo"]
 }
 
+test "a prohibited adult can't be allowed by declaring another spelling" {
+  (barred, allowed) = each(("José", "Jose"), ("Łukasz", "Lukasz"), ("Işık", "IŞIK"))
+  lines = grammar.parse("""
+    class: Owls
+    child: Mia | Owls
+    adult: {barred}
+    adult: {allowed}
+    never: Mia | {barred}
+    weekly: Mia | Tue | {allowed}
+    """)
+
+  expect prepare(lines, tuesday) fails school.Refused {
+    mistakes: [mistakes.Mistake { line_number: 4, problem: :declared_again(..) }],
+  }
+}
+
 test "a prohibition is shown once, and bars the adult from that child alone" {
   lines = grammar.parse("""
     class: Owls
