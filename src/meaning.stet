@@ -52,6 +52,69 @@ pub spec fn weekly_rule_names(lines: [Content], child: Str, adult: Str, date: Da
   }
 }
 
+// The line can't be understood, or it breaks one of rules 1 to 3 in "The whole file".
+pub spec fn is_mistaken(lines: [Content], index: Int) -> Bool {
+  0 <= index < lines.size
+    and (lines[index] is :unreadable(_)
+      or has_unknown_name(lines[index], lines)
+      or repeats_a_name(lines, index)
+      or repeats_a_date(lines, index))
+}
+
+pub spec fn has_unknown_name(line: Content, lines: [Content]) -> Bool {
+  :statement(statement) = line else return false
+  match statement {
+    :classroom(_) | :adult(_) => false
+    :child(_, classroom) => not is_classroom(classroom.key, lines)
+    :weekly(child, _, named)
+      | :exception(child, _, named)
+      | :prohibition(child, named) => not is_child(child.key, lines)
+        or any name in named { not is_adult(name.key, lines) }
+  }
+}
+
+pub spec fn is_classroom(key: Str, lines: [Content]) -> Bool {
+  any line in lines { line is :statement(:classroom(name)) and name.key == key }
+}
+
+pub spec fn is_child(key: Str, lines: [Content]) -> Bool {
+  any line in lines { line is :statement(:child(name, _)) and name.key == key }
+}
+
+pub spec fn is_adult(key: Str, lines: [Content]) -> Bool {
+  any line in lines { line is :statement(:adult(adult)) and adult.name.key == key }
+}
+
+pub spec fn repeats_a_name(lines: [Content], index: Int) -> Bool {
+  0 <= index < lines.size
+    and any earlier in 0..index { are_namesakes(lines[earlier], lines[index]) }
+}
+
+pub spec fn are_namesakes(first: Content, second: Content) -> Bool {
+  match (first, second) {
+    (:statement(:classroom(a)), :statement(:classroom(b))) => a.outline() == b.outline()
+    (:statement(:child(a, _)), :statement(:child(b, _))) => a.outline() == b.outline()
+    (:statement(:adult(a)), :statement(:adult(b))) => a.name.outline() == b.name.outline()
+    else => false
+  }
+}
+
+pub spec fn repeats_a_date(lines: [Content], index: Int) -> Bool {
+  0 <= index < lines.size and any earlier in 0..index { clash(lines[earlier], lines[index]) }
+}
+
+pub spec fn clash(first: Content, second: Content) -> Bool {
+  first is :statement(:exception(child, these, _))
+    and second is :statement(:exception(other, those, _))
+    and child.key == other.key
+    and share_a_date(these, those)
+}
+
+pub spec fn share_a_date(these: [Period], those: [Period]) -> Bool {
+  opaque
+  any date: Date { has_date(these, date) and has_date(those, date) }
+}
+
 // Each of these adults has the name and the note of an `adult` line.
 pub spec fn declares_all(lines: [Content], adults: [Adult]) -> Bool {
   every adult in adults {

@@ -1,7 +1,10 @@
 // Finds every mistake in a file: the lines that can't be read, and those that break the section
 // "The whole file" of GRAMMAR.md.
+part proofs/mistakes
+
 import time { Date }
 import ./grammar { Content, Statement, SyntaxError }
+import ./meaning { has_unknown_name }
 import ./names { Name }
 import ./rules { Period }
 
@@ -43,22 +46,29 @@ pub fn find(lines: [Content]) -> List<Mistake> {
     if has_unknown_name(line, lines) { points_to(result, index) }
   }
 
+  claim are_all_of(result, lines)
+
   var mistakes = unreadable_lines(lines) + repeats(lines) + unknown_names(lines) + overlaps(lines)
   mistakes.sort_by(mistake => mistake.line_number)
   mistakes
+}
+
+// The mistakes point to every line that's at fault, and to no other.
+pub spec fn are_all_of(mistakes: [Mistake], lines: [Content]) -> Bool {
+  (every index in 0..lines.size {
+    if meaning.is_mistaken(lines, index) { points_to(mistakes, index) }
+  }) and every mistake in mistakes { meaning.is_mistaken(lines, mistake.line_number - 1) }
 }
 
 pub spec fn points_to(mistakes: [Mistake], index: Int) -> Bool {
   any mistake in mistakes { mistake.line_number == index + 1 }
 }
 
-pub spec fn has_unknown_name(line: Content, lines: [Content]) -> Bool {
-  any used in used_by(line) { not is_declared(used.role, used.name.key, lines) }
-}
-
 spec fn is_declared(role: Role, key: Str, lines: [Content]) -> Bool {
-  any line in lines {
-    declared_by(line) is some(declared) and declared.role == role and declared.name.key == key
+  match role {
+    :classroom => meaning.is_classroom(key, lines)
+    :child => meaning.is_child(key, lines)
+    :adult => meaning.is_adult(key, lines)
   }
 }
 
@@ -66,6 +76,8 @@ fn unreadable_lines(lines: [Content]) -> List<Mistake> {
   claim every index, line in lines {
     if line is :unreadable(_) { points_to(result, index) }
   }
+
+  claim every mistake in result { lines.get(mistake.line_number - 1) is some(:unreadable(_)) }
 
   var mistakes = List<Mistake>()
   for index, line in lines {
@@ -100,8 +112,12 @@ fn used_by(line: Content) -> List<Mention> {
 
 // The first declaration of each outline.
 fn by_outline(lines: [Content]) -> Map<(Role, Text), Declaration> {
+  claim has_first_declarations(result, lines, lines.size)
+
   var declarations = Map<(Role, Text), Declaration>()
   for index, line in lines {
+    invariant has_first_declarations(declarations, lines, index)
+
     Mention { role, name } = declared_by(line) else continue
     _ = declarations.get_or_insert((role, name.outline()), Declaration {
       name,
@@ -113,12 +129,25 @@ fn by_outline(lines: [Content]) -> Map<(Role, Text), Declaration> {
 }
 
 fn repeats(lines: [Content]) -> List<Mistake> {
+  claim every index in 0..lines.size {
+    if meaning.repeats_a_name(lines, index) { points_to(result, index) }
+  }
+
+  claim every mistake in result { meaning.repeats_a_name(lines, mistake.line_number - 1) }
+
   declarations = by_outline(lines)
   var mistakes = List<Mistake>()
   for index, line in lines {
+    invariant every at in 0..index {
+      if meaning.repeats_a_name(lines, at) { points_to(mistakes, at) }
+    }
+
+    invariant every mistake in mistakes { meaning.repeats_a_name(lines, mistake.line_number - 1) }
+
     declared = declared_by(line) else continue
     if declarations.get((declared.role, declared.name.outline())) is some(first)
         and first.line_number <= index {
+      prove meaning.are_namesakes(lines[first.line_number - 1], line)
       mistakes.push(Mistake { line_number: index + 1, problem: :declared_again(declared, first) })
     }
   }
@@ -131,6 +160,10 @@ fn unknown_names(lines: [Content]) -> List<Mistake> {
     if has_unknown_name(line, lines) { points_to(result, index) }
   }
 
+  claim every mistake in result {
+    lines.get(mistake.line_number - 1) is some(line) and has_unknown_name(line, lines)
+  }
+
   known = known_names(lines)
   declarations = by_outline(lines)
   var mistakes = List<Mistake>()
@@ -139,7 +172,17 @@ fn unknown_names(lines: [Content]) -> List<Mistake> {
       if has_unknown_name(lines[at], lines) { points_to(mistakes, at) }
     }
 
+    invariant every mistake in mistakes {
+      1 <= mistake.line_number <= index and has_unknown_name(lines[mistake.line_number - 1], lines)
+    }
+
     unknown = used_by(line).filter(used => not known.has((used.role, used.name.key)))
+    proof used_names_are_complete(line, lines)
+    prove every used in used_by(line) {
+      known.has((used.role, used.name.key)) == is_declared(used.role, used.name.key, lines)
+    }
+
+    prove unknown.is_empty() != has_unknown_name(line, lines)
     mistakes.append(unknown.map(used => {
       alike = declarations.get((used.role, used.name.outline()))
       Mistake { line_number: index + 1, problem: :unknown(used, alike) }
@@ -151,6 +194,9 @@ fn unknown_names(lines: [Content]) -> List<Mistake> {
 
 fn known_names(lines: [Content]) -> Set<(Role, Text)> {
   claim every known in result { is_declared(known.0, known.1, lines) }
+  claim every line in lines {
+    if declared_by(line) is some(declared) { result.has((declared.role, declared.name.key)) }
+  }
 
   Set.of(lines.filter_map(declared_by).map(declared => (declared.role, declared.name.key)))
 }
@@ -158,18 +204,42 @@ fn known_names(lines: [Content]) -> Set<(Role, Text)> {
 data DatedLine { line_number: Int, periods: List<Period> }
 
 fn overlaps(lines: [Content]) -> List<Mistake> {
+  claim every index in 0..lines.size {
+    if meaning.repeats_a_date(lines, index) { points_to(result, index) }
+  }
+
+  claim every mistake in result { meaning.repeats_a_date(lines, mistake.line_number - 1) }
+
   var mistakes = List<Mistake>(), by_child = Map<Text, List<DatedLine>>()
   for index, line in lines {
+    invariant every at in 0..index {
+      if meaning.repeats_a_date(lines, at) { points_to(mistakes, at) }
+    }
+
+    invariant every mistake in mistakes { meaning.repeats_a_date(lines, mistake.line_number - 1) }
+    invariant every key, dated_lines in by_child {
+      every dated in dated_lines {
+        1 <= dated.line_number <= index
+          and lines[dated.line_number - 1] is :statement(:exception(child, periods, _))
+          and child.key == key
+          and periods == dated.periods
+      }
+    }
+
+    invariant every at in 0..index {
+      if lines[at] is :statement(:exception(child, _, _)) {
+        by_child.get(child.key) is some(dated_lines)
+          and any dated in dated_lines { dated.line_number == at + 1 }
+      }
+    }
+
     :statement(:exception(child, periods, _)) = line else continue
     edit earlier_lines = by_child.get_or_insert(child.key, [])
-    for earlier in earlier_lines {
-      date = shared_date(earlier.periods, periods) else continue
-      mistakes.push(Mistake {
-        line_number: index + 1,
-        problem: :overlap(date, earlier.line_number),
-      })
-
-      break
+    if first_overlap(earlier_lines, periods) is some(problem) {
+      prove meaning.repeats_a_date(lines, index)
+      mistakes.push(Mistake { line_number: index + 1, problem })
+    } else {
+      prove not meaning.repeats_a_date(lines, index)
     }
 
     earlier_lines.push(DatedLine { line_number: index + 1, periods })
@@ -178,7 +248,24 @@ fn overlaps(lines: [Content]) -> List<Mistake> {
   mistakes
 }
 
+fn first_overlap(earlier_lines: [DatedLine], periods: [Period]) -> Problem? {
+  claim (result is not none)
+    == any earlier in earlier_lines { meaning.share_a_date(earlier.periods, periods) }
+
+  for earlier in earlier_lines {
+    date = shared_date(earlier.periods, periods) else continue
+    return :overlap(date, earlier.line_number)
+  }
+
+  none
+}
+
 fn shared_date(these: [Period], those: [Period]) -> Date? {
+  claim (result is not none) == meaning.share_a_date(these, those)
+  claim if result is some(date) {
+    meaning.has_date(these, date) and meaning.has_date(those, date)
+  }
+
   for this in these {
     for that in those {
       start = max(this.first, that.first)

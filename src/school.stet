@@ -15,9 +15,13 @@ pub fn build(lines: [Content]) -> School {
   // A line that can't be understood, or that names someone unknown, is never passed over.
   claim if succeeds {
     every line in lines {
-      line is not :unreadable(_) and not mistakes.has_unknown_name(line, lines)
+      line is not :unreadable(_) and not meaning.has_unknown_name(line, lines)
     }
   }
+
+  // A file is refused just when a line is at fault, and then just those lines are pointed to.
+  claim succeeds == every index in 0..lines.size { not meaning.is_mistaken(lines, index) }
+  claim if fails Refused(refused) { mistakes.are_all_of(refused.mistakes, lines) }
 
   // No prohibition is lost on the way from the file to the child.
   claim if succeeds {
@@ -66,7 +70,9 @@ pub fn build(lines: [Content]) -> School {
     complete
   })
 
-  School { classrooms: lines.filter_map(classroom_of), children }
+  classrooms = lines.filter_map(classroom_of)
+  prove every child in children { meaning.is_classroom(child.classroom.key, lines) }
+  School { classrooms, children }
 }
 
 pub spec fn has_prohibitions(child: Child, lines: [Content]) -> Bool {

@@ -18,9 +18,13 @@ pub fn prepare(lines: [Content], date: Date) -> List<Sheet> {
   // There are no sheets if any line can't be understood or names someone unknown.
   claim if succeeds {
     every line in lines {
-      line is not :unreadable(_) and not mistakes.has_unknown_name(line, lines)
+      line is not :unreadable(_) and not meaning.has_unknown_name(line, lines)
     }
   }
+
+  // A file is refused just when a line is at fault, and then just those lines are pointed to.
+  claim succeeds == every index in 0..lines.size { not meaning.is_mistaken(lines, index) }
+  claim if fails school.Refused(refused) { mistakes.are_all_of(refused.mistakes, lines) }
 
   // No sheet allows an adult whom any line of the file prohibits for that child.
   claim if succeeds {
