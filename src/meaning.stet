@@ -115,6 +115,16 @@ pub spec fn share_a_date(these: [Period], those: [Period]) -> Bool {
   any date: Date { has_date(these, date) and has_date(those, date) }
 }
 
+pub spec fn enrolls(lines: [Content], child: Name, classroom: Str) -> Bool {
+  any line in lines {
+    line is :statement(:child(name, room)) and name == child and room.key == classroom
+  }
+}
+
+pub spec fn declares_classroom(lines: [Content], classroom: Name) -> Bool {
+  any line in lines { line is :statement(:classroom(name)) and name == classroom }
+}
+
 // Each of these adults has the name and the note of an `adult` line.
 pub spec fn declares_all(lines: [Content], adults: [Adult]) -> Bool {
   every adult in adults {

@@ -50,8 +50,29 @@ pub fn build(lines: [Content]) -> School {
     }
   }
 
+  // Nor is any made up or repeated.
+  claim if succeeds {
+    every child in result.children { meaning.enrolls(lines, child.name, child.classroom.key) }
+  }
+
+  claim if succeeds {
+    every room in result.classrooms { meaning.declares_classroom(lines, room) }
+  }
+
+  claim if succeeds {
+    every line in lines {
+      if line is :statement(:classroom(name)) { result.classrooms.has(name) }
+    }
+  }
+
+  claim if succeeds { result.children.all_distinct(child => child.name.key) }
+  claim if succeeds { result.classrooms.all_distinct(room => room.key) }
+
   found = mistakes.find(lines)
   if not found.is_empty() { fail Refused { mistakes: found } }
+
+  prove every index in 0..lines.size { not meaning.repeats_a_name(lines, index) }
+  proof names_are_distinct(lines)
 
   adults = Directory(lines.filter_map(adult_of))
   rules_by_child = lines.group_by(line => subject_of(line))

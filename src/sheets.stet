@@ -47,8 +47,38 @@ pub fn prepare(lines: [Content], date: Date) -> List<Sheet> {
     }
   }
 
+  // They're there just once, and on no other sheet.
+  claim if succeeds { has_no_repeats(result) }
+  claim if succeeds {
+    every sheet in result {
+      meaning.declares_classroom(lines, sheet.classroom) and every entry in sheet.entries {
+        meaning.enrolls(lines, entry.child, sheet.classroom.key)
+      }
+    }
+  }
+
+  // Even a classroom with no children has a sheet.
+  claim if succeeds {
+    every line in lines {
+      if line is :statement(:classroom(name)) {
+        any sheet in result { sheet.classroom == name }
+      }
+    }
+  }
+
   School { classrooms, children } = school.build(lines)
-  classrooms.map(classroom => sheet_for(classroom, children, date))
+  prepared = classrooms.map(classroom => sheet_for(classroom, children, date))
+
+  // This step makes the proofs much quicker.
+  prove every sheet in prepared {
+    every entry in sheet.entries {
+      follows_file(entry, lines, date) and respects_prohibitions(entry, lines)
+    }
+  } by {
+    prohibitions_win(entry, lines, date)
+  }
+
+  prepared
 }
 
 pub spec fn respects_prohibitions(entry: Entry, lines: [Content]) -> Bool {
@@ -78,7 +108,25 @@ pub spec fn is_listed(child: Name, classroom: Name, sheets: [Sheet]) -> Bool {
   }
 }
 
+pub spec fn has_no_repeats(sheets: [Sheet]) -> Bool {
+  sheets.all_distinct(sheet => sheet.classroom.key)
+    and (every sheet in sheets { sheet.entries.all_distinct(entry => entry.child.key) })
+    and every sheet in sheets {
+      every other in sheets {
+        every entry in sheet.entries {
+          if any twin in other.entries { twin.child.key == entry.child.key } {
+            other.classroom.key == sheet.classroom.key
+          }
+        }
+      }
+    }
+}
+
 fn sheet_for(classroom: Name, children: [Child], date: Date) -> Sheet {
+  claim if children.all_distinct(child => child.name.key) {
+    result.entries.all_distinct(entry => entry.child.key)
+  }
+
   claim result.classroom == classroom
   claim every entry in result.entries {
     any child in children {

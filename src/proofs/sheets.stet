@@ -27,6 +27,15 @@ proof fn entry_follows_file(entry: Entry, child: Child, lines: [Content], date: 
   }
 }
 
+proof fn prohibitions_win(entry: Entry, lines: [Content], date: Date) {
+  require follows_file(entry, lines, date)
+  claim respects_prohibitions(entry, lines)
+
+  prove every adult in entry.allowed {
+    not meaning.prohibits(lines, entry.child.key, adult.name.key)
+  }
+}
+
 // This is `rules.may_take` for a name, which is how the file's lines refer to an adult.
 proof fn allowed_by_name(allowed: [Adult], child: Child, key: Str, date: Date) {
   require every adult: Adult { allowed.has(adult) == rules.may_take(adult, child, date) }
