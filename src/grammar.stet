@@ -57,20 +57,46 @@ pub type Content = nothing | statement(Statement) | unreadable(SyntaxError)
 
 // Returns what each line holds, in order.
 pub fn parse(file: [u8]) -> List<Content> {
+  // Every line is parsed, however long the file is, and none that's rejected is passed over.
+  claim result.size == lines_of(file).size
+  claim every index, line in lines_of(file) { is_parsed_as(line, result[index]) }
+
   split_lines(file).map(line => {
     statement = parse_line(line) catch e { return :unreadable(e) }
     if statement is some(found) { :statement(found) } else { :nothing }
   })
 }
 
+spec fn is_parsed_as(line: [u8], content: Content) -> Bool {
+  match content {
+    :nothing => parse_line(line) returns none
+    :statement(statement) => parse_line(line) returns some(found) and found == statement
+    :unreadable(_) => parse_line(line) fails
+  }
+}
+
+spec fn lines_of(file: [u8]) -> [[u8]] {
+  start = if file.starts_with("\u{feff}") { 3 } else { 0 }
+  file[start..].parts('\n')
+    .map(line => if line.last() == '\r' { line[..line.size - 1] } else { line })
+}
+
 // This works on bytes, so that a line that isn't UTF-8 can be pointed to.
 pub fn split_lines(file: [u8]) -> List<[u8]> {
+  claim result == lines_of(file)
+
   body = file.strip_prefix("\u{feff}") else file
   body.split('\n').map(line => line.strip_suffix("\r") else line)
 }
 
 // Returns none for a blank line or a comment.
 fn parse_line(bytes: [u8]) -> Statement? {
+  claim if succeeds {
+    bytes.utf8() is some(typed)
+      and (result is none)
+        == (unicode.trim(typed).is_empty() or unicode.trim(typed).starts_with("#"))
+  }
+
   line = bytes.utf8() else fail SyntaxError.not_utf8
 
   // Comments are tested too. An editor may show such a character as a line break, and what looks

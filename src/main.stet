@@ -26,9 +26,40 @@ claim before io.write_stdout(output) {
   any sheets.prepare(_, date) returned prepared { output == layout.render(prepared, date).bytes }
 }
 
+// They come from the whole of the file that was named, and are for the date that was asked for.
+claim before io.write_stdout(output) {
+  any cli.read<Options>(_, _, _, _, _) returned options {
+    any io.read(path, _) returned file {
+      path == options.file.path()
+        and sheets.prepare(grammar.parse(file), options.date) returns prepared
+        and not prepared.is_empty()
+        and output == layout.render(prepared, options.date).bytes
+    }
+  }
+}
+
 claim never uses Console except [io.write_stdout, cli.read, cli.report]
 
 fn main() -> u8 {
+  // The exit code is 0 just when the sheets were written, and they're never written twice.
+  claim (result == 0) == io.write_stdout returned _
+  claim io.write_stdout.calls.size <= 1
+
+  // A file that has a classroom and no mistakes does get its sheets.
+  claim after io.read(_, _) returned _ { sheets.prepare called }
+  claim before sheets.prepare(lines, _) {
+    any io.read(_, _) returned file { lines == grammar.parse(file) }
+  }
+
+  claim after sheets.prepare(_, _) returned prepared {
+    prepared.is_empty() or io.write_stdout called
+  }
+
+  // All the mistakes of a file that's refused are shown.
+  claim after sheets.prepare(_, _) failed school.Refused(refused) {
+    point_to(found: refused.mistakes) called
+  }
+
   options = cli.read<Options>("pickup") catch e { return cli.report(e) }
   file = io.read(options.file.path()) catch e { return io.report(exit_unreadable, "pickup: {e}") }
   prepared = sheets.prepare(grammar.parse(file), options.date) catch school.Refused(refused) {
