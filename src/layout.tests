@@ -84,3 +84,131 @@ test "a name that's longer than a page is printed whole" {
   name = "Na ".repeat(2000)
   expect pages_for([entry(name, numbered_adults(1))])[0].count("Na") == 2000
 }
+
+// These sizes make names and notes wrap and entries run over several pages, but each one fits a
+// page.
+type WordCount = Int where 0 <= it <= 40
+type ManyAdults = Int where 0 <= it <= 70
+
+data EntryShape {
+  name_words: WordCount,
+  note_words: WordCount,
+  allowed: ManyAdults,
+  prohibited: ManyAdults,
+  has_exception: Bool,
+}
+
+type EntryShapes = List<EntryShape> where it.size <= 4
+data SheetShape { name_words: WordCount, entries: EntryShapes }
+type SheetShapes = List<SheetShape> where 1 <= it.size <= 2
+
+// No two people have the same name, so that anyone who's out of place is noticed.
+fn entry_shaped(shape: EntryShape, id: Str) -> Entry {
+  note = "note ".repeat(shape.note_words).trim()
+  Entry {
+    child: Name("Child {id}" + " name".repeat(shape.name_words)),
+    allowed: List.filled_by(shape.allowed, n => Adult { name: Name("Friend {id}.{n}"), note }),
+    prohibited: List.filled_by(shape.prohibited, n => Adult { name: Name("Foe {id}.{n}"), note }),
+    has_exception: shape.has_exception,
+  }
+}
+
+fn sheet_shaped(shape: SheetShape, id: Int) -> Sheet {
+  Sheet {
+    classroom: Name("Room {id}" + " name".repeat(shape.name_words)),
+    entries: List.filled_by(shape.entries.size, n => entry_shaped(shape.entries[n], "{id}.{n}")),
+  }
+}
+
+// What a teacher learns from one label: whose it is, and all the text that's beside it.
+data Reading { classroom: Text, child: Text, label: Text, text: Text }
+
+fn expected_readings(sheet: Sheet, shown: Entry) -> List<Reading> {
+  var said = List<(Text, Text)>()
+  for adult in shown.prohibited {
+    said.push(("!! NEVER WITH", "{adult.name.text} - {adult.note}".trim_suffix(" - ")))
+  }
+
+  if shown.has_exception {
+    said.push(("Change today", "The usual weekly pickup does not apply."))
+  }
+
+  for adult in shown.allowed {
+    said.push(("May go with", "{adult.name.text} - {adult.note}".trim_suffix(" - ")))
+  }
+
+  if shown.allowed.size == 0 {
+    said.push(("!! WARNING", "NOBODY may take this child today. Call the office."))
+  }
+
+  said.map(((label, text)) => {
+    Reading { classroom: sheet.classroom.text, child: shown.child.text, label, text }
+  })
+}
+
+// Reads a page by itself, as a teacher would who had been handed no other.
+fn read_page(page: Str) -> List<Reading> {
+  rows = page.lines()
+  top = rows.find("=".repeat(72)) else panic("a page has a header")
+  classroom = rows[..top - 1].map(row => row.trim()).join(" ").trim_prefix("PICKUP SHEET: ")
+  var readings = List<Reading>(), heading = List<Str>()
+  for row in rows[top + 1..] {
+    if row == "-".repeat(72) {
+      heading.clear()
+    } else if row.starts_with(" ".repeat(18)) {
+      readings[readings.size - 1].text.add(" {row.trim()}")
+    } else if row.starts_with(" ") or row.starts_with("!") {
+      child = heading.join(" ").trim_suffix(" (continued)")
+      readings.push(Reading { classroom, child, label: row[..18].trim(), text: row[18..] })
+    } else {
+      heading.push(row)
+    }
+  }
+
+  readings
+}
+
+fn expect_to_read_back(shapes: [SheetShape]) {
+  all_sheets = List.filled_by(shapes.size, id => sheet_shaped(shapes[id], id))
+  output = render(all_sheets, tuesday)
+  printed = output.split('\u{c}').list()
+  expect printed.flat_map(read_page)
+    == all_sheets.flat_map(sheet => sheet.entries.flat_map(one => expected_readings(sheet, one)))
+  for index, page in printed {
+    expect page.lines().size <= 56 and page.lines().all(row => row.size <= 72)
+    is_continued = printed.get(index + 1) is some(next) and next.contains("(continued)")
+    expect page.ends_with(if is_continued { "(continued on the next page)\n" } else { "---\n" })
+  }
+}
+
+test "each page, read by itself, has each adult under the right child" (shapes: SheetShapes) {
+  expect_to_read_back(shapes)
+}
+
+test "a long entry goes on under its own child's name, wherever it is on the sheet" {
+  short = EntryShape {
+    name_words: 0,
+    note_words: 0,
+    allowed: 1,
+    prohibited: 0,
+    has_exception: true,
+  }
+
+  long = EntryShape { ..short, note_words: 20, allowed: each(0, 60), prohibited: 60 }
+  var entries = List.filled(3, short)
+  entries[each(0..3)] = long
+  expect_to_read_back([SheetShape { name_words: 0, entries }])
+}
+
+test "the heading names the day of the week and the month" {
+  (date, heading) = each(
+    ("2027-02-01", "Monday 1 February 2027"),
+    ("2027-03-31", "Wednesday 31 March 2027"),
+    ("2027-09-30", "Thursday 30 September 2027"),
+    ("2027-12-31", "Friday 31 December 2027"),
+    ("2028-01-01", "Saturday 1 January 2028"),
+    ("2032-02-29", "Sunday 29 February 2032"),
+  )
+
+  expect Date.parse(date).map(long_date) == heading
+}
