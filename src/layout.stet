@@ -2,6 +2,7 @@
 import time { Date }
 import unicode
 import unicode/wrapping
+import ./names { Name }
 import ./rules { Adult }
 import ./sheets { Entry, Sheet }
 
@@ -13,66 +14,206 @@ const label_width = 18
 // Rows that stay together on one page.
 type Rows = List<Text>
 
+// One thing that a sheet says about a child.
+type Item = never_with(Adult) | change_today | may_go_with(Adult) | nobody_warning
+
+// What one page says about one child. It's their whole entry, unless that's longer than a page.
+type Part { child: Name, items: List<Item>, is_first: Bool, is_last: Bool, rows: Rows }
+  // The rows hold these items, below this child's name.
+  claim @rows
+    == heading(@child, @is_first) + @items.flat_map(item => item.rows()) + [footer(@is_last)]
+
+fn Part.new(child: Name, take items: List<Item>, is_first: Bool, is_last: Bool) -> Part {
+  rows = heading(child, is_first) + items.flat_map(item => item.rows()) + [footer(is_last)]
+  Part { child, items, is_first, is_last, rows }
+}
+
 pub fn render(all_sheets: [Sheet], date: Date) -> Text {
+  // No page is left out, and nothing is added.
+  claim result == all_sheets.flat_map(sheet => pages(sheet, date)).join("\u{c}")
+
   all_sheets.flat_map(sheet => pages(sheet, date)).join("\u{c}")
 }
 
 fn pages(sheet: Sheet, date: Date) -> List<Text> {
-  title = wrapped("PICKUP SHEET: ", sheet.classroom.text)
-  bodies = if sheet.entries.is_empty() {
-    [["No children are in this classroom.", line_of("-")]]
-  } else {
-    paginate(sheet.entries, page_height - title.size - 2)
+  // Each page has this classroom's header, and between them they show just this sheet's entries.
+  claim shows(paginate(sheet), sheet.entries) and result.size == paginate(sheet).size
+  claim every index, body in paginate(sheet) {
+    result[index] == header(sheet.classroom, date, index + 1, result.size) + body_text(body)
   }
 
-  var finished = List<Text>()
-  for index, body in bodies {
-    page_number = "Page {index + 1} of {bodies.size}"
-    subtitle = long_date(date).pad_end(page_width - page_number.size) + page_number
-    finished.push("{title.join("\n")}\n{subtitle}\n{line_of("=")}\n{body.join("\n")}\n")
-  }
-
-  finished
+  bodies = paginate(sheet)
+  List.filled_by(bodies.size, index => {
+    header(sheet.classroom, date, index + 1, bodies.size) + body_text(bodies[index])
+  })
 }
 
-// A child's entry is only split if it's longer than a whole page, and then the name is repeated.
-fn paginate(entries: [Entry], room: Int) -> List<Rows> {
-  var bodies = List<Rows>(), body = Rows()
-  for entry in entries {
-    heading = wrapped("", entry.child.text)
-    items = items_of(entry)
-    height = heading.size + items.sum(item => item.size) + 1
-    if not body.is_empty() and body.size + height > room { bodies.push(replace(edit body, [])) }
+// Each entry begins once, in order, and all that it says is shown below its child's name.
+spec fn shows(bodies: [List<Part>], entries: [Entry]) -> Bool {
+  parts = parts_in(bodies)
+  bodies.size > 0
+    and (every body in bodies { body.is_empty() == entries.is_empty() })
+    and shows_nothing_else(parts, entries)
+    and shows_everything(parts, entries)
+    and parts.filter(part => part.is_first).map(part => part.child)
+      == entries.map(entry => entry.child)
+}
 
-    body.append(heading)
-    for index, item in items {
-      if index > 0 and body.size + item.size + 1 > room {
-        body.push("(continued on the next page)")
-        bodies.push(replace(edit body, wrapped("", "{entry.child.text} (continued)")))
+spec fn parts_in(bodies: [List<Part>]) -> [Part] { bodies.flat_map(body => body) }
+
+// Whatever is below a child's name is from that child's entry.
+spec fn shows_nothing_else(parts: [Part], entries: [Entry]) -> Bool {
+  every part in parts {
+    any entry in entries {
+      entry.child == part.child and every item in part.items { says(entry, item) }
+    }
+  }
+}
+
+spec fn shows_everything(parts: [Part], entries: [Entry]) -> Bool {
+  every entry in entries {
+    every item: Item {
+      if says(entry, item) {
+        any part in parts { part.child == entry.child and part.items.has(item) }
       }
+    }
+  }
+}
 
-      body.append(item)
+spec fn says(entry: Entry, item: Item) -> Bool {
+  match item {
+    :never_with(adult) => entry.prohibited.has(adult)
+    :change_today => entry.has_exception
+    :may_go_with(adult) => entry.allowed.has(adult)
+    :nobody_warning => entry.allowed.size == 0
+  }
+}
+
+// Returns the parts that are on each page.
+fn paginate(sheet: Sheet) -> List<List<Part>> {
+  claim shows(result, sheet.entries)
+
+  room = page_height - title(sheet.classroom).size - 2
+  fill_pages(all_parts(sheet.entries, room), room)
+}
+
+fn all_parts(entries: [Entry], room: Int) -> List<Part> {
+  claim shows_nothing_else(result, entries) and shows_everything(result, entries)
+  claim result.filter(part => part.is_first).map(part => part.child)
+    == entries.map(entry => entry.child)
+
+  var parts = List<Part>()
+  for index, entry in entries {
+    invariant shows_nothing_else(parts, entries) and shows_everything(parts, entries[..index])
+    invariant parts.filter(part => part.is_first).map(part => part.child)
+      == entries[..index].map(done => done.child)
+
+    own = parts_of(entry, room)
+    prove own[1..].filter(part => part.is_first).size == 0
+    prove own == [own[0]] + own[1..]
+    prove own.filter(part => part.is_first).map(part => part.child) == [entry.child]
+    parts.append(own)
+  }
+
+  parts
+}
+
+// Each part of an entry that was split begins a new page.
+fn fill_pages(take parts: List<Part>, room: Int) -> List<List<Part>> {
+  claim parts_in(result) == old parts
+  claim result.size > 0 and every body in result { body.is_empty() == (old parts).is_empty() }
+
+  var bodies = List<List<Part>>(), body = List<Part>(), height = 0
+  for index, part in take parts {
+    invariant parts_in(bodies) + body == (old parts)[..index]
+
+    fits = part.is_first and part.is_last and height + part.rows.size <= room
+    if not body.is_empty() and not fits {
+      bodies.push(replace(edit body, []))
+      height = 0
     }
 
-    body.push(line_of("-"))
+    height += part.rows.size
+    body.push(part)
   }
 
   bodies + [body]
 }
 
-// Every adult has a label of their own, so that no name can be read under the wrong one.
-fn items_of(entry: Entry) -> List<Rows> {
-  var items = entry.prohibited.map(adult => labeled("!! NEVER WITH", described(adult)))
-  if entry.has_exception {
-    items.push(labeled("   Change today", "The usual weekly pickup does not apply."))
+// A child's entry is only split if it's longer than a whole page.
+fn parts_of(entry: Entry, room: Int) -> List<Part> {
+  claim result.size > 0
+    and every index, part in result { part.child == entry.child and part.is_first == (index == 0) }
+  claim every item: Item {
+    says(entry, item) == any part in result { part.items.has(item) }
   }
 
-  for adult in entry.allowed { items.push(labeled("   May go with", described(adult))) }
-  if entry.allowed.is_empty() {
-    items.push(labeled("!! WARNING", "NOBODY may take this child today. Call the office."))
+  whole = Part(entry.child, items_of(entry), is_first: true, is_last: true)
+  if whole.rows.size <= room { return [whole] }
+
+  var parts = List<Part>(), items = List<Item>(), height = heading(entry.child, true).size
+  for index, item in whole.items {
+    invariant parts.flat_map(part => part.items) + items == whole.items[..index]
+
+    item_height = item.rows().size
+    if not items.is_empty() and height + item_height + 1 > room {
+      parts.push(Part(entry.child, replace(edit items, []), parts.is_empty(), is_last: false))
+      height = heading(entry.child, false).size
+    }
+
+    items.push(item)
+    height += item_height
   }
 
+  parts.push(Part(entry.child, items, parts.is_empty(), is_last: true))
+  prove parts.flat_map(part => part.items) == whole.items
+  parts
+}
+
+fn items_of(entry: Entry) -> List<Item> {
+  claim every item: Item { result.has(item) == says(entry, item) }
+
+  var items = entry.prohibited.map(adult => Item.never_with(adult))
+  if entry.has_exception { items.push(:change_today) }
+  items.append(entry.allowed.map(adult => Item.may_go_with(adult)))
+  if entry.allowed.is_empty() { items.push(:nobody_warning) }
   items
+}
+
+fn title(classroom: Name) -> Rows { wrapped("PICKUP SHEET: ", classroom.text) }
+
+fn header(classroom: Name, date: Date, number: Int, count: Int) -> Text {
+  page_number = "Page {number} of {count}"
+  subtitle = long_date(date).pad_end(page_width - page_number.size) + page_number
+  "{title(classroom).join("\n")}\n{subtitle}\n{line_of("=")}\n"
+}
+
+fn body_text(parts: [Part]) -> Text {
+  claim parts.is_empty() or result == parts.flat_map(part => part.rows).join("\n") + "\n"
+
+  if parts.is_empty() {
+    return "No children are in this classroom.\n{line_of("-")}\n"
+  }
+
+  parts.flat_map(part => part.rows).join("\n") + "\n"
+}
+
+fn heading(child: Name, is_first: Bool) -> Rows {
+  if is_first { wrapped("", child.text) } else { wrapped("", "{child.text} (continued)") }
+}
+
+fn footer(is_last: Bool) -> Text {
+  if is_last { line_of("-") } else { "(continued on the next page)" }
+}
+
+// Every adult has a label of their own, so that no name can be read under the wrong one.
+fn Item.rows(self) -> Rows {
+  match self {
+    :never_with(adult) => labeled("!! NEVER WITH", described(adult))
+    :change_today => labeled("   Change today", "The usual weekly pickup does not apply.")
+    :may_go_with(adult) => labeled("   May go with", described(adult))
+    :nobody_warning => labeled("!! WARNING", "NOBODY may take this child today. Call the office.")
+  }
 }
 
 fn described(adult: Adult) -> Text {
