@@ -26,7 +26,8 @@ never: Mia Chen | Rick Doyle
 ## Lines
 The file is UTF-8, and may begin with a byte order mark. A line ends with LF or CR LF, whose LF the
 last may leave out. No line, not even a comment, may hold a control character other than a tab, a
-Unicode line or paragraph separator, or a mark that changes the direction of text.
+Unicode line or paragraph separator, a mark that changes the direction of text, or one of the
+private characters U+10FE80 to U+10FEFF, which stand in for bytes that aren't UTF-8.
 
 ```text
 line      = nothing | "#" anything | statement

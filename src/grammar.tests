@@ -102,3 +102,236 @@ test "a file may have a byte order mark, CR LF, and no ending on its last line" 
   ]
   expect parse("\u{feff}class: A\r\n\r\noops\nclass: B") == expected
 }
+
+// A second parser, written from GRAMMAR.md. It reads tokens from left to right, where the real one
+// splits at punctuation, and the two share only `Name`. It knows just the characters of `pieces`.
+type Reference { tokens: List<Text> }
+type Rejected {}
+
+fn tokens_of(line: Str) -> List<Text> {
+  var spaced = line.replace("\u{a0}", " ")
+  for mark in [":", "|", ",", "#"] { spaced = spaced.replace(mark, " {mark} ") }
+  spaced.words().map(word => copy word)
+}
+
+fn Reference.skip(edit self, token: Str) -> Bool {
+  if @tokens.is_empty() or @tokens[0].lower_ascii() != token { return false }
+  _ = @tokens.remove(0)
+  true
+}
+
+fn Reference.need(edit self, token: Str) {
+  if not @skip(token) { fail Rejected {} }
+}
+
+fn Reference.name(edit self) -> Name {
+  var words = List<Text>()
+  while @tokens.first() is some(word) and not ":|,#".contains(word) {
+    words.push(@tokens.remove(0))
+  }
+
+  text = words.join(" ")
+  has_letter = text.chars.any(c => c is 'a'..='z' | 'A'..='Z' | '0'..='9' | '王')
+  if not has_letter or text.lower_ascii() == "nobody" { fail Rejected {} }
+  Name(text)
+}
+
+fn Reference.names(edit self) -> List<Name> {
+  var found: List<Name> = [@name()]
+  while @skip(",") { found.push(@name()) }
+  found
+}
+
+// Reads ranges of the words in `known`, which are in order, and gives the positions of their ends.
+fn Reference.ranges(edit self, known: [Str]) -> List<(Int, Int)> {
+  var found = List<(Int, Int)>()
+  loop {
+    first = @one_of(known)
+    last = if @skip("to") { @one_of(known) } else { first }
+    if first > last { fail Rejected {} }
+    found.push((first, last))
+    if not @skip(",") { return found }
+  }
+}
+
+fn Reference.one_of(edit self, known: [Str]) -> Int {
+  for index, spellings in known {
+    for word in spellings.words() {
+      if @skip(word) { return index }
+    }
+  }
+
+  fail Rejected {}
+}
+
+const known_days: [Str; 7] = [
+  "mon monday", "tue tuesday", "wed wednesday", "thu thursday", "fri friday", "sat saturday",
+  "sun sunday",
+]
+
+const known_dates: [Str; 3] = ["2027-01-18", "2027-02-01", "2028-02-29"]
+
+fn Reference.statement(edit self, line: Str) -> Statement {
+  keyword = @tokens.remove(0).lower_ascii()
+  @need(":")
+  subject = @name()
+  if keyword == "class" { return :classroom(subject) }
+  if keyword == "adult" and @tokens.is_empty() { return :adult(Adult { name: subject }) }
+
+  @need("|")
+  match keyword[..] {
+    "child" => :child(subject, @name())
+    "never" => :prohibition(subject, @names())
+    "adult" => {
+      if @tokens.is_empty() or @tokens.any(token => ":|#".contains(token)) { fail Rejected {} }
+      @tokens.clear()
+      note = (line.cut('|').1 else panic("a | was read")).replace("\u{a0}", " ")
+      :adult(Adult { name: subject, note: note.words().list().join(" ") })
+    }
+    "weekly" => {
+      var days = List<Weekday>()
+      for (first, last) in @ranges(known_days) {
+        for day in first..=last { days.push_unique(day + 1) }
+      }
+
+      @need("|")
+      :weekly(subject, days, @names())
+    }
+    "only" => {
+      periods = @ranges(known_dates).map(((a, b)) => period(known_dates[a], known_dates[b]))
+      @need("|")
+      is_nobody = @tokens.size == 1 and @skip("nobody")
+      :exception(subject, periods, if is_nobody { [] } else { @names() })
+    }
+    else => fail Rejected {}
+  }
+}
+
+fn reference_parse(line: Str) -> Statement? {
+  var reference = Reference { tokens: tokens_of(line) }
+  if reference.tokens.is_empty() or reference.skip("#") { return none }
+  statement = reference.statement(line)
+  if not reference.tokens.is_empty() { fail Rejected {} }
+  statement
+}
+
+fn is_rejected(line: Str) -> Bool {
+  _ = parse_line(line) catch _ { return true }
+  false
+}
+
+fn expect_parsers_to_agree(line: Str) {
+  expected = reference_parse(line) catch _ {
+    expect is_rejected(line)
+    return
+  }
+
+  expect parse_line(line) == expected
+}
+
+// Each ~ separates two pieces of the line.
+const samples: [Str; 8] = [
+  "class~:~ ~Room~ ~4",
+  "child~:~ ~Mia~ ~|~ ~Room~ ~4",
+  "adult~:~ ~Al",
+  "adult~:~Al~|~uncle~,~ ~555",
+  "weekly~:~Mia~|~Mon~ ~to~ ~Wed~,~Sun~,~Tuesday~|~Al~,~Bo~,~Cy~ ~Dee~,~Ed",
+  "only~:~Mia~|~2027-01-18~ ~to~ ~2027-02-01~,~2028-02-29~,~2027-01-18~|~Al~,~Bo~,~Cy",
+  "only~:~Mia~|~2027-02-01~|~nobody",
+  "never~:~Mia~|~Al~,~Bo~,~Cy~ ~Dee~,~Ed",
+]
+
+const pieces: [Str; 37] = [
+  "",
+  " ",
+  "\t",
+  "\u{a0}",
+  ":",
+  "|",
+  ",",
+  "#",
+  ";",
+  "-",
+  "?",
+  "to",
+  "TO",
+  "and",
+  "nobody",
+  "NoBody",
+  "class",
+  "Child",
+  "ADULT",
+  "weekly",
+  "only",
+  "never",
+  "Al",
+  "王",
+  "s",
+  "mon",
+  "Thursday",
+  "FRI",
+  "Saturday",
+  "sunday",
+  "day",
+  "2027-01-18",
+  "2027-02-01",
+  "2028-02-29",
+  "2027-02-29",
+  "2027-1-18",
+  "+027-01-18",
+]
+
+type SampleIndex = Int where 0 <= it < samples.size
+type PieceIndex = Int where 0 <= it < pieces.size
+data Slip { position: u8, piece: PieceIndex, replaces: Bool }
+type Slips = List<Slip> where it.size <= 4
+
+fn with_slips(sample: Str, slips: [Slip]) -> Text {
+  var parts = sample.split('~').list()
+  for slip in slips {
+    at = Int(slip.position) % (parts.size + 1)
+    if slip.replaces and at < parts.size { _ = parts.remove(at) }
+    parts.insert(at, pieces[slip.piece])
+  }
+
+  parts.join("")
+}
+
+test "the parser agrees with a second one on every single slip in each kind of line" {
+  for sample in samples {
+    expect parse_line(with_slips(sample, [])) is not none
+    for position in 0..=sample.split('~').count() {
+      for piece in 0..pieces.size {
+        for replaces in [false, true] {
+          slip = Slip { position: u8(position), piece, replaces }
+          expect_parsers_to_agree(with_slips(sample, [slip]))
+        }
+      }
+    }
+  }
+}
+
+test "the parser agrees with a second one after several slips" (sample: SampleIndex, slips: Slips) {
+  expect_parsers_to_agree(with_slips(samples[sample], slips))
+}
+
+test "a line's lists are never cut short" {
+  adults = List.filled_by(3000, index => "Adult {index}")
+  dates = List.filled_by(3000, index => "{2027 + index}-01-18")
+  expect parse_line("never: Mia | {adults.join(", ")}")
+    == :prohibition(Name("Mia"), adults.map(adult => Name(adult)))
+  expect parse_line("only: Mia | {dates.join(", ")} | nobody")
+    == :exception(Name("Mia"), dates.map(date => period(date, date)), [])
+}
+
+test "just the characters that GRAMMAR.md rules out are refused in a comment" {
+  set_time_limit(120s)
+  for code in 0..0x110000 {
+    c = Char.of(u32(code)) else continue
+    is_control = code is 0..=8 | 10..=0x1f | 0x7f..=0x9f
+    is_separator = code is 0x2028 | 0x2029
+    changes_direction = code is 0x61c | 0x200e | 0x200f | 0x202a..=0x202e | 0x2066..=0x2069
+    is_reserved = code is 0x10fe80..=0x10feff
+    expect is_rejected("#{c}") == (is_control or is_separator or changes_direction or is_reserved)
+  }
+}

@@ -65,6 +65,60 @@ test "each mistake is pointed to, and no sheets are printed" with scenarios {
   })
 }
 
+test "each kind of unreadable line is explained, with its number and its text" with scenarios {
+  (line, message) = each(
+    (
+      "nevr: Sam Doyle | Rick Doyle",
+      "a line has to begin with class:, child:, adult:, weekly:, only:, never: or #",
+    ),
+    ("class: A never: B", "a line can have only one colon. Have two lines run together?"),
+    ("class: A # B", "a # can only begin a line. Put a comment on a line of its own"),
+    ("never: Sam Doyle", "write this line as never: CHILD | ADULTS"),
+    ("never: Sam Doyle |", "a name is missing, or has no letter or digit"),
+    ("class: A, B", "\"A, B\" has to be one name, with no comma"),
+    (
+      "never: Sam Doyle | nobody",
+      "\"nobody\" can only stand by itself, at the end of an only: line",
+    ),
+    ("weekly: A | Tues | B", "\"Tues\" isn't a day or a range of days, such as Tue or Mon to Fri"),
+    ("weekly: A | Fri to Mon | B", "\"Fri to Mon\" ends before it begins"),
+    (
+      "only: A | 1/2 | B",
+      "\"1/2\" isn't a real date or a range of dates, such as 2027-01-18 or 2027-01-18 to 2027-01-22",
+    ),
+  )
+
+  with_tool(() => {
+    write_file("bad.txt", concat(["\u{feff}\r\n{line}\r\n", example]))
+    expect run_command("bad.txt 2027-01-12")
+      == CommandResult { exit_code: 1, stderr: "bad.txt:2: {message}\n    {line}\n{refusal}" }
+  })
+}
+
+test "a prohibition that was saved in another encoding is pointed to" with scenarios {
+  with_tool(() => {
+    write_file("bad.txt", concat([example, "never: Sam Doyle | Jos", [u8(0xe9)]]))
+    expect run_command("bad.txt 2027-01-12") == CommandResult {
+      exit_code: 1,
+      stderr: """
+        bad.txt:22: this isn't UTF-8 text. Save the file as plain text, with the encoding UTF-8
+            never: Sam Doyle | Jos\u{fffd}
+        {refusal}
+        """,
+    }
+  })
+}
+
+test "every one of a great many bad lines is pointed to" with scenarios {
+  with_tool(() => {
+    write_file("bad.txt", "oops\n".repeat(1500))
+    printed = run_command("bad.txt 2027-01-12")
+    numbers = printed.stderr.lines().filter_map(row => row.split(':').get(1)?.to_int())
+    expect printed.exit_code == 1 and printed.stdout == ""
+    expect numbers == List.filled_by(1500, index => index + 1)
+  })
+}
+
 test "an empty file isn't taken for an empty school" with scenarios {
   with_tool(() => {
     write_file("empty.txt", each("", "# Nothing yet\n"))
