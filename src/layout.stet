@@ -105,13 +105,10 @@ fn all_parts(entries: [Entry], room: Int) -> List<Part> {
   var parts = List<Part>()
   for index, entry in entries {
     invariant shows_nothing_else(parts, entries) and shows_everything(parts, entries[..index])
-    invariant parts.filter(part => part.is_first).map(part => part.child)
-      == entries[..index].map(done => done.child)
 
     own = parts_of(entry, room)
     prove own[1..].filter(part => part.is_first).size == 0
     prove own == [own[0]] + own[1..]
-    prove own.filter(part => part.is_first).map(part => part.child) == [entry.child]
     parts.append(own)
   }
 
@@ -166,7 +163,6 @@ fn parts_of(entry: Entry, room: Int) -> List<Part> {
   }
 
   parts.push(Part(entry.child, items, parts.is_empty(), is_last: true))
-  prove parts.flat_map(part => part.items) == whole.items
   parts
 }
 

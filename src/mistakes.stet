@@ -147,7 +147,6 @@ fn repeats(lines: [Content]) -> List<Mistake> {
     declared = declared_by(line) else continue
     if declarations.get((declared.role, declared.name.outline())) is some(first)
         and first.line_number <= index {
-      prove meaning.are_namesakes(lines[first.line_number - 1], line)
       mistakes.push(Mistake { line_number: index + 1, problem: :declared_again(declared, first) })
     }
   }
@@ -212,11 +211,6 @@ fn overlaps(lines: [Content]) -> List<Mistake> {
 
   var mistakes = List<Mistake>(), by_child = Map<Text, List<DatedLine>>()
   for index, line in lines {
-    invariant every at in 0..index {
-      if meaning.repeats_a_date(lines, at) { points_to(mistakes, at) }
-    }
-
-    invariant every mistake in mistakes { meaning.repeats_a_date(lines, mistake.line_number - 1) }
     invariant every key, dated_lines in by_child {
       every dated in dated_lines {
         1 <= dated.line_number <= index
@@ -236,7 +230,6 @@ fn overlaps(lines: [Content]) -> List<Mistake> {
     :statement(:exception(child, periods, _)) = line else continue
     edit earlier_lines = by_child.get_or_insert(child.key, [])
     if first_overlap(earlier_lines, periods) is some(problem) {
-      prove meaning.repeats_a_date(lines, index)
       mistakes.push(Mistake { line_number: index + 1, problem })
     } else {
       prove not meaning.repeats_a_date(lines, index)

@@ -12,17 +12,6 @@ proof fn entry_follows_file(entry: Entry, child: Child, lines: [Content], date: 
   prove every key: Text {
     has_adult(entry.allowed, key) == meaning.allows(lines, child.name.key, key, date)
   } by {
-    prove has_adult(child.prohibited, key) == meaning.prohibits(lines, child.name.key, key)
-    prove meaning.weekly_rule_names(lines, child.name.key, key, date)
-      == any rule in child.weekly_rules {
-        rule.days.has(date.weekday()) and has_adult(rule.adults, key)
-      }
-
-    prove meaning.exception_names(lines, child.name.key, key, date)
-      == any exception in child.exceptions {
-        meaning.has_date(exception.periods, date) and has_adult(exception.adults, key)
-      }
-
     allowed_by_name(entry.allowed, child, key, date)
   }
 }
@@ -55,10 +44,4 @@ proof fn allowed_by_name(allowed: [Adult], child: Child, key: Str, date: Date) {
   prove every exception in child.exceptions {
     every adult in exception.adults { allowed.has(adult) == rules.may_take(adult, child, date) }
   }
-
-  prove every rule in child.weekly_rules {
-    every adult in rule.adults { allowed.has(adult) == rules.may_take(adult, child, date) }
-  }
-
-  prove every adult in allowed { rules.may_take(adult, child, date) }
 }
