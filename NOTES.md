@@ -7,6 +7,9 @@
 - **May a sheet name a prohibited adult?** It does, under NEVER WITH, so that a teacher knows whom to
   turn away. So the sheets shouldn't be posted where visitors can read them.
 - **Can a prohibition have dates?** No. It holds until its line is removed.
+- **How alike may two declared names be?** Those that differ only in case, accents or punctuation
+  are refused, as are Łukasz and Lukasz. Respellings such as Müller and Mueller count as two people,
+  so prohibiting one doesn't bar the other.
 
 ## Rules that must always hold
 1. A prohibited adult never appears as allowed for that child, whatever else the file says.

@@ -36,20 +36,44 @@ The program knows people only by name. If one person is declared as both Rick an
 them for two, so give each adult just one `adult:` line.
 
 ## What's proved
-These hold for every file and date. They begin at the parsed lines, and end at each sheet's lists.
+These hold for every file and date, in any run that doesn't crash or run out of memory.
+[src/meaning.stet](src/meaning.stet) defines what a file's lines mean, for the claims to use.
+
+**From the file to its lines**
+- The sheets come from the whole of the file that was named, and are for the date that was given.
+- Every line goes through the parser, and it skips only blank lines and comments.
+
+**From the parsed lines to each sheet's lists**
 - No sheet allows an adult whom a `never:` line bars from that child.
-- Given a child's rules, the adults allowed are exactly those of the day's exception, or if there's
-  none those of the day's weekly rules, less anyone prohibited.
-- Every child in the file is on their classroom's sheet.
-- If the parser rejects a line, or a name that a line uses isn't declared, a mistake is recorded for
-  that line and there are no sheets. Apart from its help, the command writes only sheets to standard
-  output.
+- The adults allowed are exactly those on the child's `only:` line for that date, or if there's none
+  those on the child's `weekly:` lines for that day, less anyone prohibited. The adults listed as
+  prohibited are exactly those on the child's `never:` lines. Each has a declared name and note.
+- Each classroom has one sheet. Every child is on their classroom's sheet once, and on no other.
+- A file is refused just when it has no classroom, or a line is rejected by the parser, uses an
+  undeclared name, repeats a name or clashes with an earlier exception. A mistake is recorded for
+  each such line, and for no other.
+
+**From the lists to the pages**
+- Each child's entry begins once, and all of it is on the sheet's pages. Whatever is placed below a
+  child's name belongs to that child, on a continued page too.
+- An entry has the warning just when nobody may take the child, and "Change today" just when the
+  child has an exception.
+- Apart from its help, the command writes only the sheets to standard output. The sheets of a file
+  that's accepted are written once, and the exit code is 0 just when that worked.
 
 ## What's only tested
-- That the parser follows GRAMMAR.md, which names a line uses or declares, and which spellings match.
-- That a correct file is accepted, and that repeated names and clashing exceptions are refused.
-- Giving each child their own weekly rules and exceptions, and listing each child just once.
-- Turning the lists into pages, including the warning for a child whom nobody may take.
+- **That the parser reads a line as GRAMMAR.md says.** It's compared with a second parser on
+  thousands of slightly damaged lines. Every character is tried in a comment, and every one-byte
+  slip in a sample prohibition.
+- **Which spellings match, and which are too alike to declare.** The proofs take both from
+  src/names.stet, and they take dates and weekdays from Stet's library.
+- **The words on the page.** The proofs don't say how one name, label or header is worded or wrapped,
+  or how long a page is, and the claim on joining the pages only repeats its code. Generated pages
+  are read back one at a time, and compared with the lists.
+- **What goes to standard error:** the mistakes' text and line numbers, and the copies of the warnings.
+- **The order** of sheets, children and adults, and that an adult is shown just once for a child.
 
-The tests compare the printed sheets with a simple model's on generated files, try every one-byte
-slip in a sample prohibition, and run a school of 20,000 children, which takes under a second.
+The tests also compare the printed sheets with a simple model's on generated files. Scripts run the
+built program on a file of 40 MB, and on a school of 20,000 children, which takes under a second.
+
+That every adult in a rule has been declared is checked again at run time, as the rule is looked up.

@@ -1,5 +1,6 @@
 // What a file's lines mean, as SPEC.md and GRAMMAR.md give it. Only claims use these definitions.
-// They call none of the code that they judge, so that one slip can't change both.
+// They share only `Name.outline` with the code that they judge, so that a slip elsewhere can't
+// change both.
 //
 // A child or an adult is given by the key of their name.
 import time { Date }
