@@ -18,8 +18,7 @@ test "each classroom lists its own children in alphabetical order, even if it ha
   expect listed == ["Owls: ada, Émile, Zoe", "Bees: ", "Ants: Leo"]
 }
 
-test "a prohibited adult can't be allowed by declaring another spelling" {
-  (barred, allowed) = each(("José", "Jose"), ("Łukasz", "Lukasz"), ("Işık", "IŞIK"))
+fn expect_namesakes_to_be_refused(barred: Str, allowed: Str) {
   lines = grammar.parse("""
     class: Owls
     child: Mia | Owls
@@ -32,6 +31,26 @@ test "a prohibited adult can't be allowed by declaring another spelling" {
   expect prepare(lines, tuesday) fails school.Refused {
     mistakes: [mistakes.Mistake { line_number: 4, problem: :declared_again(..) }],
   }
+}
+
+test "a prohibited adult can't be allowed by declaring another spelling" {
+  (barred, allowed) = each(("José", "Jose"), ("Łukasz", "Lukasz"), ("Işık", "IŞIK"))
+  expect_namesakes_to_be_refused(barred, allowed)
+}
+
+test "a prohibited adult can't be allowed by another apostrophe, accent or stray character" {
+  (barred, allowed) = each(
+    ("Rick O'Neil", "Rick O\u{2bc}Neil"),
+    ("Ka'imi", "Ka\u{2bb}imi"),
+    ("Said", "Sa\u{2bf}id"),
+    ("Rick Doyle", "Rick\u{f020}Doyle"),  // This is a space in a word processor's Symbol font.
+    ("احمد", "أحمد"),
+    ("محمد", "مُحَمَّد"),
+    ("محمد", "مح\u{640}مد"),
+    ("דוד", "דָּוִד"),
+  )
+
+  expect_namesakes_to_be_refused(barred, allowed)
 }
 
 test "a prohibition is shown once, and bars the adult from that child alone" {
