@@ -51,3 +51,72 @@ test "digits and the vowels of other scripts are part of the outline" {
   expect Name("कमल").outline() != Name("कुमल").outline()
   expect Name("王 芳").outline() == "王芳"
 }
+
+fn outline_around(c: Char) -> Text { Name("A{c}B").outline() }
+
+fn is_letter_or_number(c: Char) -> Bool { unicode.category(c).label[0] is 'L' | 'N' }
+
+test "no punctuation, symbol, or private or unknown character tells two names apart" {
+  set_time_limit(120s)
+  for code in 0..0x110000 {
+    c = Char.of(u32(code)) else continue
+    if unicode.category(c).label.starts_with("M") { continue }
+
+    // A form such as Ⓐ stands for a letter.
+    if unicode.nfkd("{c}").chars.any(is_letter_or_number) { continue }
+    expect outline_around(c) == "ab"
+  }
+}
+
+test "no accent or vowel point tells two names apart" {
+  // These are the blocks from Latin to Arabic, and the other blocks of accents.
+  (first, last) = each(
+    (0, 0x74f),
+    (0x870, 0x8ff),
+    (0x1ab0, 0x1aff),
+    (0x1dc0, 0x1dff),
+    (0x20d0, 0x20ff),
+    (0xfe20, 0xfe2f),
+  )
+
+  for code in first..=last {
+    c = Char.of(u32(code)) else continue
+    is_iota = code == 0x345  // Its capital is a whole letter.
+    if unicode.category(c).label.starts_with("M") and not is_iota {
+      expect outline_around(c) == "ab"
+    }
+  }
+}
+
+// These are the ʻokina and its kin, the saltillo, the clicks and Arabic's joining stroke.
+fn reads_as_punctuation(c: Char) -> Bool {
+  Int(c) is 0x2b9..=0x2d1 | 0x2ec | 0x2ee | 0x559 | 0xa78b | 0xa78c | 0x1c0..=0x1c3 | 0x640
+}
+
+test "no letter that reads as punctuation tells two names apart" {
+  for code in 0..0x10000 {
+    c = Char.of(u32(code)) else continue
+    if reads_as_punctuation(c) { expect outline_around(c) == "ab" }
+  }
+}
+
+test "every other letter and number does, and so do the marks that a script spells with" {
+  set_time_limit(120s)
+  for code in 0..0x40000 {
+    c = Char.of(u32(code)) else continue
+    if unicode.is_default_ignorable(c) or reads_as_punctuation(c) { continue }
+
+    // Arabic has stand-alone forms of its vowel points, which Unicode calls letters.
+    is_point = code is 0xfc5e..=0xfc63 | 0xfcf2..=0xfcf4 | 0xfe70..=0xfe7f
+    is_indic_or_thai = code is 0x900..=0x950 | 0x955..=0xeff
+    is_spelled_with = match unicode.category(c) {
+      :nonspacing_mark | :spacing_mark => is_indic_or_thai
+      :modifier_letter => is_indic_or_thai
+      else => is_letter_or_number(c) and not is_point
+    }
+
+    if is_spelled_with { expect outline_around(c) != "ab" }
+  }
+
+  for c in "\u{3099}\u{309a}ー々ゝ".chars { expect outline_around(c) != "ab" }
+}
