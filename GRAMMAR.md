@@ -60,8 +60,13 @@ child may share a name with an adult.
 1. Every name that's used has to be declared by a `class`, `child` or `adult` line.
 2. No two declarations in one set may have the same letters and digits, ignoring case and accents.
    Otherwise `José García` could be prohibited and still be allowed as `Jose Garcia`. Tell
-   namesakes apart by adding to the name, as in `Sam Lee (aunt)`. Here đ, ð, ħ, ı, ł, ø and ŧ
-   count as d, d, h, i, l, o and t with an accent.
+   namesakes apart by adding to the name, as in `Sam Lee (aunt)`. For this rule:
+   - đ, ð, ħ, ı, ł, ø and ŧ count as d, d, h, i, l, o and t with an accent.
+   - A form such as Ｓ, ² or ™ counts as the letters or digits that it stands for.
+   - The vowel points of Arabic, Hebrew and Syriac count as accents. The marks of scripts such as
+     Devanagari, Thai and Japanese count as letters.
+   - What reads as punctuation isn't a letter: the ʻokina and the other apostrophes, the clicks
+     such as ǃ, and Arabic's joining stroke. Nor is a private or unassigned character.
 3. No two `only` lines for one child may share a date.
 4. There has to be at least one classroom.
 

@@ -22,17 +22,38 @@ fn as_seen(text: Str) -> Text {
 }
 
 // The name's letters and digits, without case or accents. Names with the same outline are easily
-// mistaken for each other. Other marks are kept, since many scripts write their vowels with them.
+// mistaken for each other.
 pub fn Name.outline(self) -> Text {
   var outline = ""
   for c in unicode.fold_full(unicode.nfkd(@key)).chars {
-    is_accent = c is '\u{300}'..='\u{36f}'
-    if not (is_accent or c.is_space() or unicode.is_punctuation_or_symbol(c)) {
-      outline.push_char(plain_letter(c))
-    }
+    if is_spelling(c) { outline.push_char(plain_letter(c)) }
   }
 
   outline
+}
+
+// This lists what counts, so that a character that nobody thought of can't make a second person.
+fn is_spelling(c: Char) -> Bool {
+  // Unicode calls the saltillo and the clicks letters, but people type ' or ! for them.
+  if c is '\u{a78c}' | '\u{1c0}'..='\u{1c3}' { return false }
+
+  match unicode.category(c) {
+    :uppercase_letter | :lowercase_letter | :titlecase_letter | :other_letter => true
+    :decimal_number | :letter_number | :other_number => true
+    :nonspacing_mark | :spacing_mark | :modifier_letter => is_essential_mark(c)
+    else => false
+  }
+}
+
+// Accents, Arabic and Hebrew vowel points and the ʻokina are often left out of a name. But scripts
+// such as Devanagari and Thai can't be written without their marks.
+fn is_essential_mark(c: Char) -> Bool {
+  match unicode.script(c) {
+    // Japanese has two voicing marks and a long vowel among the marks that scripts share.
+    :common | :inherited => c is '\u{3099}' | '\u{309a}' | 'ー'
+    :latin | :greek | :cyrillic | :armenian | :hebrew | :arabic | :syriac => false
+    else => true
+  }
 }
 
 // Unicode doesn't split these into a letter and an accent, but people type the plain letter for

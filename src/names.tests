@@ -62,8 +62,9 @@ test "no punctuation, symbol, or private or unknown character tells two names ap
     c = Char.of(u32(code)) else continue
     if unicode.category(c).label.starts_with("M") { continue }
 
-    // A form such as Ⓐ stands for a letter.
+    // A form such as Ⓐ stands for a letter. The five below stand for an iota or a voicing mark.
     if unicode.nfkd("{c}").chars.any(is_letter_or_number) { continue }
+    if code is 0x37a | 0x309b | 0x309c | 0xff9e | 0xff9f { continue }
     expect outline_around(c) == "ab"
   }
 }
