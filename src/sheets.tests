@@ -53,6 +53,17 @@ test "a prohibited adult can't be allowed by another apostrophe, accent or stray
   expect_namesakes_to_be_refused(barred, allowed)
 }
 
+test "a prohibited adult can't be allowed by a letter from another keyboard" {
+  (barred, allowed) = each(
+    ("Rick Doyle", "Ri\u{441}k Doyle"),              // Cyrillic
+    ("Anna", "\u{391}nna"),                          // Greek
+    ("Олег", "Oлег"),                                // The second begins with a Latin O.
+    ("عل\u{64a} \u{643}رم", "عل\u{6cc} \u{6a9}رم"),  // Arabic and Persian
+  )
+
+  expect_namesakes_to_be_refused(barred, allowed)
+}
+
 test "a prohibition is shown once, and bars the adult from that child alone" {
   lines = grammar.parse("""
     class: Owls
