@@ -121,3 +121,59 @@ test "every other letter and number does, and so do the marks that a script spel
 
   for c in "\u{3099}\u{309a}ー々ゝ".chars { expect outline_around(c) != "ab" }
 }
+
+// The letters in each group are printed alike, and are on different keyboards.
+const look_alikes: [Str; 29] = [
+  "A\u{391}\u{410}",
+  "B\u{392}\u{412}",
+  "C\u{421}",
+  "E\u{395}\u{415}",
+  "H\u{397}\u{41d}",
+  "I\u{399}\u{406}\u{4c0}",
+  "J\u{408}",
+  "K\u{39a}\u{41a}",
+  "M\u{39c}\u{41c}",
+  "N\u{39d}",
+  "O\u{39f}\u{41e}",
+  "P\u{3a1}\u{420}",
+  "Q\u{51a}",
+  "S\u{405}",
+  "T\u{3a4}\u{422}",
+  "W\u{51c}",
+  "X\u{3a7}\u{425}",
+  "Y\u{3a5}\u{423}\u{4ae}",
+  "Z\u{396}",
+  "h\u{4bb}",
+  "Ë\u{401}",
+  "Ï\u{3aa}\u{407}",
+  "ə\u{1dd}\u{4d9}",
+  "Γ\u{413}",
+  "Π\u{41f}",
+  "Φ\u{424}",
+  "ي\u{6cc}\u{649}",
+  "ك\u{6a9}",
+  "ه\u{6c1}\u{6be}\u{6d5}",
+]
+
+test "letters that are printed alike never tell two names apart, in either case" {
+  for group in look_alikes {
+    expected = outline_around(group.char_list()[0])
+    for c in group.chars {
+      expect outline_around(c) == expected
+      expect outline_around(unicode.lower_char(c)) == expected
+      expect outline_around(unicode.upper_char(c)) == expected
+    }
+  }
+}
+
+test "the letters of one alphabet are all told apart" {
+  alphabet = each(
+    "abcdefghijklmnopqrstuvwxyzə",
+    "αβγδεζηθικλμνξοπρστυφχψω",
+    "абвгґдђеєжзѕиіјклљмнњопрстћуфхцчџшщъыьэюя",
+    "ابپتثجچحخدذرزژسشصضطظعغفقكگلمنهوي",
+  )
+
+  outlines = alphabet.char_list().map(outline_around)
+  expect Set.of(outlines).size == outlines.size
+}

@@ -18,6 +18,13 @@ test "each classroom lists its own children in alphabetical order, even if it ha
   expect listed == ["Owls: ada, Émile, Zoe", "Bees: ", "Ants: Leo"]
 }
 
+test "children are in the order of their own alphabet" {
+  listed = each("Анна Борис Вера Нина Олег Роман Сава", "Βάσω Γιώργος Ελένη Ζωή Ηλίας Νίκος Ρέα")
+  enrolled = listed.words().list().reversed().map(name => "child: {name} | Owls")
+  prepared = prepare(grammar.parse("class: Owls\n{enrolled.join("\n")}"), tuesday)
+  expect prepared[0].entries.map(entry => entry.child.text).join(" ") == listed
+}
+
 fn expect_namesakes_to_be_refused(barred: Str, allowed: Str) {
   lines = grammar.parse("""
     class: Owls
