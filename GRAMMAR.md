@@ -67,6 +67,9 @@ child may share a name with an adult.
      Devanagari, Thai and Japanese count as letters.
    - What reads as punctuation isn't a letter: the ʻokina and the other apostrophes, the clicks
      such as ǃ, and Arabic's joining stroke. Nor is a private or unassigned character.
+   - A Latin, Greek or Cyrillic letter counts as one in the others that's printed alike, such as
+     P, Rho and Er. So do the Arabic, Persian and Urdu forms of yeh, kaf and heh. `look_alike` in
+     [src/names.stet](src/names.stet) lists them all.
 3. No two `only` lines for one child may share a date.
 4. There has to be at least one classroom.
 

@@ -21,14 +21,20 @@ fn as_seen(text: Str) -> Text {
   seen
 }
 
-// The name's letters and digits, without case or accents. Names with the same outline are easily
-// mistaken for each other.
-pub fn Name.outline(self) -> Text {
-  var outline = ""
+// The name's letters and digits, without case or accents.
+pub fn Name.plain_spelling(self) -> Text {
+  var spelling = ""
   for c in unicode.fold_full(unicode.nfkd(@key)).chars {
-    if is_spelling(c) { outline.push_char(plain_letter(c)) }
+    if is_spelling(c) { spelling.push_char(plain_letter(c)) }
   }
 
+  spelling
+}
+
+// Names with the same outline are easily mistaken for each other.
+pub fn Name.outline(self) -> Text {
+  var outline = ""
+  for c in @plain_spelling().chars { outline.push_char(look_alike(c)) }
   outline
 }
 
@@ -66,4 +72,36 @@ table plain_letter(c: Char) -> Char {
   'ø'        => 'o'
   'ŧ'        => 't'
   else       => c
+}
+
+// These letters, or their capitals, are printed like one from another keyboard. U+03xx is Greek,
+// U+04xx and U+05xx are Cyrillic, and U+06xx is Arabic, Persian or Urdu.
+table look_alike(c: Char) -> Char {
+  '\u{3b1}' or '\u{430}'              => 'a'
+  '\u{3b2}' or '\u{432}'              => 'b'
+  '\u{441}'                           => 'c'
+  '\u{3b5}' or '\u{435}'              => 'e'
+  '\u{3b7}' or '\u{43d}' or '\u{4bb}' => 'h'
+  '\u{3b9}' or '\u{456}' or '\u{4cf}' => 'i'
+  '\u{458}'                           => 'j'
+  '\u{3ba}' or '\u{43a}'              => 'k'
+  '\u{3bc}' or '\u{43c}'              => 'm'
+  '\u{3bd}'                           => 'n'
+  '\u{3bf}' or '\u{43e}'              => 'o'
+  '\u{3c1}' or '\u{440}'              => 'p'
+  '\u{51b}'                           => 'q'
+  '\u{455}'                           => 's'
+  '\u{3c4}' or '\u{442}'              => 't'
+  '\u{51d}'                           => 'w'
+  '\u{3c7}' or '\u{445}'              => 'x'
+  '\u{3c5}' or '\u{443}' or '\u{4af}' => 'y'
+  '\u{3b6}'                           => 'z'
+  '\u{1dd}' or '\u{4d9}'              => 'ə'
+  '\u{433}'                           => 'γ'
+  '\u{43f}'                           => 'π'
+  '\u{444}'                           => 'φ'
+  '\u{6cc}' or '\u{649}'              => '\u{64a}'  // yeh
+  '\u{6a9}'                           => '\u{643}'  // kaf
+  '\u{6c1}' or '\u{6be}' or '\u{6d5}' => '\u{647}'  // heh
+  else                                => c
 }

@@ -141,7 +141,7 @@ fn sheet_for(classroom: Name, children: [Child], date: Date) -> Sheet {
   }
 
   var members = children.filter(child => child.classroom.key == classroom.key)
-  members.sort_by(child => child.name.outline())
+  members.sort_by(child => child.name.plain_spelling())
   Sheet { classroom, entries: members.map(child => entry_for(child, date)) }
 }
 
