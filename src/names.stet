@@ -32,11 +32,7 @@ pub fn Name.plain_spelling(self) -> Text {
 }
 
 // Names with the same outline are easily mistaken for each other.
-pub fn Name.outline(self) -> Text {
-  var outline = ""
-  for c in @plain_spelling().chars { outline.push_char(look_alike(c)) }
-  outline
-}
+pub fn Name.outline(self) -> Text { @plain_spelling().chars.map(c => "{look_alike(c)}").join("") }
 
 // This lists what counts, so that a character that nobody thought of can't make a second person.
 fn is_spelling(c: Char) -> Bool {
