@@ -45,6 +45,10 @@ fn main() -> u8 {
   claim (result == 0) == io.write_stdout returned _
   claim io.write_stdout.calls.size <= 1
 
+  // The file is always read if the command line is good, whatever the date.
+  claim cli.read<Options> called
+  claim after cli.read<Options>(_, _, _, _, _) returned _ { io.read called }
+
   // A file that has a classroom and no mistakes does get its sheets.
   claim after io.read(_, _) returned _ { sheets.prepare called }
   claim before sheets.prepare(lines, _) {
