@@ -1,6 +1,16 @@
 # Notes
 
 ## Open questions about the spec
+- **Should a name that contains a prohibited adult's name be refused?** It isn't, since that's how
+  namesakes are told apart. So if a weekly rule has `Rick Doyle (father)` or `Ana and Rick Doyle`,
+  and `Rick Doyle` is declared and prohibited, the sheet has one under each label. A note isn't
+  read either, so `Ana Doyle | or Rick Doyle` is printed beside "May go with". The program could
+  warn of these, or refuse them, at the cost of false alarms such as `Rick Doyle Jr`.
+- **Should a comment that holds `never:` be refused?** It isn't, so a prohibition can be lifted by
+  putting a # before it. But one that runs onto the end of a comment, because a line break was
+  deleted, is then lost without a word.
+- **Should the file have to end with a closing line?** It doesn't, so a file that was cut short
+  still gets sheets if what's left makes sense, without the prohibitions that were cut off.
 - **What if two exceptions for one child cover the same date?** Adding them together could allow
   someone whom the second was meant to replace, and picking one would be a guess. So it's a mistake
   in the file, whichever date is being printed.
@@ -8,8 +18,9 @@
   turn away. So the sheets shouldn't be posted where visitors can read them.
 - **Can a prohibition have dates?** No. It holds until its line is removed.
 - **How alike may two declared names be?** Those that differ only in case, accents or punctuation
-  are refused, as are Łukasz and Lukasz. Respellings such as Müller and Mueller count as two people,
-  so prohibiting one doesn't bar the other.
+  are refused, as are the look-alike letters in GRAMMAR.md's rule 2. Other spellings count as two
+  people, so prohibiting one doesn't bar the other: Müller and Mueller, Cæsar and Caesar, and
+  look-alikes that aren't listed, such as the two ways to type some Thai and Malayalam letters.
 
 ## Rules that must always hold
 1. A prohibited adult never appears as allowed for that child, whatever else the file says.

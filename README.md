@@ -33,13 +33,15 @@ or `> sheets.txt` to save it. Warnings and mistakes go to standard error, so the
 | 3 | The sheets couldn't all be written. |
 
 The program knows people only by name. If one person is declared as both Rick and Richard, it takes
-them for two, so give each adult just one `adult:` line.
+them for two, so give each adult just one `adult:` line, and put just one person on it. A note is
+printed as it's written, so a prohibition doesn't remove a name from someone else's note.
 
 ## What's proved
 These hold for every file and date, in any run that doesn't crash or run out of memory.
 [src/meaning.stet](src/meaning.stet) defines what a file's lines mean, for the claims to use.
 
 **From the file to its lines**
+- If the command line is good, the program goes on to read the file, whatever the date.
 - The sheets come from the whole of the file that was named, and are for the date that was given.
 - Every line goes through the parser, and it skips only blank lines and comments.
 
@@ -66,7 +68,8 @@ These hold for every file and date, in any run that doesn't crash or run out of 
   thousands of slightly damaged lines. Every character is tried in a comment, and every one-byte
   slip in a sample prohibition.
 - **Which spellings match, and which are too alike to declare.** The proofs take both from
-  src/names.stet, and they take dates and weekdays from Stet's library.
+  src/names.stet, and they take dates and weekdays from Stet's library. So a prohibition is proved
+  to bar one declared name, and it's only tested that a look-alike can't be declared beside it.
 - **The words on the page.** The proofs don't say how one name, label or header is worded or wrapped,
   or how long a page is, and the claim on joining the pages only repeats its code. Generated pages
   are read back one at a time, and compared with the lists.
