@@ -119,6 +119,124 @@ test "every one of a great many bad lines is pointed to" with scenarios {
   })
 }
 
+fn expect_refusal(file: Str, line_number: Int) {
+  write_file("bad.txt", file)
+  printed = run_command("bad.txt 2027-01-12")
+  expect printed.exit_code == 1 and printed.stdout == ""
+  expect printed.stderr.starts_with("bad.txt:{line_number}: ")
+}
+
+// The lines that follow these begin at line 3.
+const sam = "class: Room 4\nchild: Sam Doyle | Room 4\n"
+
+test "a prohibited adult can't be allowed under a longer name, a shorter one or a note"
+    with scenarios {
+  with_tool(() => {
+    expect_refusal(
+      sam + """
+        adult: Rick Doyle
+        adult: Rick Doyle (father)
+        weekly: Sam Doyle | Mon to Fri | Rick Doyle (father)
+        never: Sam Doyle | Rick Doyle
+        """,
+      line_number: 5,
+    )
+    expect_refusal(
+      sam + """
+        never: Sam Doyle | Rick Doyle
+        adult: Rick Doyle
+        adult: Grace Chen
+        adult: Rick and Ana Doyle
+        weekly: Sam Doyle | Mon to Fri | Grace Chen
+        only: Sam Doyle | 2026-09-07 | Grace Chen, Rick and Ana Doyle
+        """,
+      line_number: 8,
+    )
+    expect_refusal(
+      sam + """
+        adult: José García
+        adult: Ana García | mother, or her husband (JOSE)
+        weekly: Sam Doyle | Mon to Fri | Ana García
+        never: Sam Doyle | José García
+        """,
+      line_number: 5,
+    )
+    expect_refusal(
+      sam + """
+        adult: Rick Doyle | 555-0190
+        adult: Rick Doyle (father)
+        never: Sam Doyle | Rick Doyle (father)
+        weekly: Sam Doyle | Tue | Rick Doyle
+        """,
+      line_number: 6,
+    )
+  })
+}
+
+const room_4_header = """
+  PICKUP SHEET: Room 4
+  Tuesday 12 January 2027                                      Page 1 of 1
+  ========================================================================
+
+  """
+
+test "namesakes are told apart if each has a word that the other lacks" with scenarios {
+  with_tool(() => {
+    write_file(
+      "good.txt",
+      sam + """
+        adult: Rick Doyle Sr | father
+        adult: Rick Doyle Jr | brother
+        adult: Patrick Doyle Sr | uncle
+        weekly: Sam Doyle | Mon to Fri | Rick Doyle Sr, Rick Doyle Jr, Patrick Doyle Sr
+        never: Sam Doyle | Rick Doyle Sr
+        """,
+    )
+    expect run_command("good.txt 2027-01-12") == CommandResult {
+      stdout: room_4_header + """
+        Sam Doyle
+        !! NEVER WITH     Rick Doyle Sr - father
+           May go with    Rick Doyle Jr - brother
+           May go with    Patrick Doyle Sr - uncle
+        ------------------------------------------------------------------------
+
+        """,
+    }
+  })
+}
+
+test "both namesakes may be prohibited, and another child's prohibitions don't count"
+    with scenarios {
+  with_tool(() => {
+    write_file(
+      "good.txt",
+      sam + """
+        child: Mia Chen | Room 4
+        adult: Rick Doyle
+        adult: Rick Doyle (father)
+        adult: Wei Chen | or Rick Doyle
+        weekly: Mia Chen | Mon to Fri | Wei Chen
+        weekly: Sam Doyle | Mon to Fri | Rick Doyle (father)
+        never: Sam Doyle | Rick Doyle, Rick Doyle (father)
+        """,
+    )
+    expect run_command("good.txt 2027-01-12") == CommandResult {
+      stdout: room_4_header + """
+        Mia Chen
+           May go with    Wei Chen - or Rick Doyle
+        ------------------------------------------------------------------------
+        Sam Doyle
+        !! NEVER WITH     Rick Doyle
+        !! NEVER WITH     Rick Doyle (father)
+        !! WARNING        NOBODY may take this child today. Call the office.
+        ------------------------------------------------------------------------
+
+        """,
+      stderr: "pickup: warning: nobody may take Sam Doyle (Room 4)\n",
+    }
+  })
+}
+
 test "an empty file isn't taken for an empty school" with scenarios {
   with_tool(() => {
     write_file("empty.txt", each("", "# Nothing yet\n"))
