@@ -24,15 +24,39 @@ fn as_seen(text: Str) -> Text {
 // The name's letters and digits, without case or accents.
 pub fn Name.plain_spelling(self) -> Text {
   var spelling = ""
-  for c in unicode.fold_full(unicode.nfkd(@key)).chars {
+  for c in @decomposed().chars {
     if is_spelling(c) { spelling.push_char(plain_letter(c)) }
   }
 
   spelling
 }
 
+// The name without case, and with each accent apart from its letter.
+fn Name.decomposed(self) -> Text { unicode.fold_full(unicode.nfkd(@key)) }
+
 // Names with the same outline are easily mistaken for each other.
 pub fn Name.outline(self) -> Text { @plain_spelling().chars.map(c => "{look_alike(c)}").join("") }
+
+// The whole runs of letters and digits in a name or a note, each spelled as in an outline.
+pub fn words_of(text: Str) -> List<Text> {
+  var words = List<Text>(), word = ""
+  for c in Name(text).decomposed().chars {
+    if is_spelling(c) {
+      word.push_char(look_alike(plain_letter(c)))
+    } else if not is_attached(c) and not word.is_empty() {
+      words.push(replace(edit word, ""))
+    }
+  }
+
+  if not word.is_empty() { words.push(word) }
+  words
+}
+
+// An accent belongs to its letter, and Arabic's joining stroke only stretches one, so neither of
+// them ends a word.
+fn is_attached(c: Char) -> Bool {
+  c == '\u{640}' or unicode.category(c) is :nonspacing_mark | :spacing_mark | :enclosing_mark
+}
 
 // This lists what counts, so that a character that nobody thought of can't make a second person.
 fn is_spelling(c: Char) -> Bool {

@@ -177,3 +177,37 @@ test "the letters of one alphabet are all told apart" {
   outlines = alphabet.char_list().map(outline_around)
   expect Set.of(outlines).size == outlines.size
 }
+
+test words_of {
+  "Rick and Ana Doyle"         => ["rick", "and", "ana", "doyle"]
+  " (father),555-0190/Rick2. " => ["father", "555", "0190", "rick2"]
+  "JOSÉ Garci\u{301}a-Łukasz"  => ["jose", "garcia", "lukasz"]
+  "Ri\u{441}k Do\u{ad}yle"     => ["rick", "doyle"]
+  "Ｒick\u{f020}Strauß"        => ["rick", "strauss"]
+  "O'Neil O’Neil O\u{2bc}Neil" => ["o", "neil", "o", "neil", "o", "neil"]
+  "مُحَمَّد مح\u{640}مد"           => ["محمد", "محمد"]
+  "कुमल 王芳"                   => ["कुमल", "王芳"]
+  " - \u{301}"                 => []
+}
+
+test "every character is spelled in a word as it is in an outline" {
+  set_time_limit(120s)
+  for code in 0..0x20000 {
+    c = Char.of(u32(code)) else continue
+    expect words_of("A{c}B").join("") == outline_around(c)
+  }
+}
+
+test "what isn't a letter or a digit ends a word, unless it's an accent or can't be seen" {
+  set_time_limit(120s)
+  for code in 0..0x20000 {
+    c = Char.of(u32(code)) else continue
+    if outline_around(c) != "ab" { continue }
+    is_accent = unicode.nfkd("{c}").chars.all(part => {
+      unicode.category(part).label.starts_with("M") or part == '\u{640}'
+    })
+
+    is_one_word = is_accent or unicode.is_default_ignorable(c)
+    expect words_of("A{c}B").join(" ") == if is_one_word { "ab" } else { "a b" }
+  }
+}
