@@ -33,6 +33,13 @@ pub fn prepare(lines: [Content], date: Date) -> List<Sheet> {
     }
   }
 
+  // Nor does a prohibited adult's whole name appear in the name and note of one who's allowed.
+  claim if succeeds {
+    every sheet in result {
+      every entry in sheet.entries { keeps_prohibited_names_out(entry) }
+    }
+  }
+
   // Each entry shows just what the file's lines say of that child on this date.
   claim if succeeds {
     every sheet in result {
@@ -86,6 +93,16 @@ pub spec fn respects_prohibitions(entry: Entry, lines: [Content]) -> Bool {
     if line is :statement(:prohibition(child, barred)) and child.key == entry.child.key {
       every name in barred {
         every adult in entry.allowed { adult.name.key != name.key }
+      }
+    }
+  }
+}
+
+spec fn keeps_prohibited_names_out(entry: Entry) -> Bool {
+  every barred in entry.prohibited {
+    every adult in entry.allowed {
+      any word in names.words_of(barred.name.text) {
+        not names.words_of(adult.name.text).has(word) and not names.words_of(adult.note).has(word)
       }
     }
   }

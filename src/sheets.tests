@@ -89,3 +89,87 @@ test "a prohibition is shown once, and bars the adult from that child alone" {
     Entry { child: Name("Mia"), allowed: [], prohibited: rick, has_exception: true },
   ]
 }
+
+// A model of which adults could be taken for each other. It has few words, so that names often
+// share them, and it never has to split a text into them.
+table Word | plain: Str | disguised: Str {
+  rick     | "Rick"     | "(RÍCK)"
+  patrick  | "Patrick"  | "-patri\u{441}k-"
+  doyle    | "Doyle"    | "D\u{3bf}y\u{ad}le."
+}
+
+data TypedWord { word: Word, is_disguised: Bool }
+type TypedName = List<TypedWord> where 1 <= it.size <= 3
+type TypedNote = List<TypedWord> where it.size <= 2
+data Person { name: TypedName, note: TypedNote }
+type People = List<Person> where 2 <= it.size <= 5
+
+type RuleKind = weekly | exception | prohibition
+type Picks = List<u8> where 1 <= it.size <= 2
+data ModelRule { kind: RuleKind, is_for_mia: Bool, picks: Picks }
+type ModelRules = List<ModelRule> where 2 <= it.size <= 8
+
+fn typed(words: [TypedWord]) -> Text {
+  words.map(one => if one.is_disguised { one.word.disguised } else { one.word.plain }).join(" ")
+}
+
+fn meant(words: [TypedWord]) -> List<Word> { words.map(one => one.word) }
+
+fn ModelRule.named(self, people: [Person]) -> List<Person> {
+  @picks.map(pick => people[Int(pick) % people.size])
+}
+
+// Each exception has a year of its own, and none is for the day that's printed.
+fn ModelRule.line(self, people: [Person], year: Int) -> Text {
+  child = if @is_for_mia { "Mia" } else { "Leo" }
+  adults = @named(people).map(person => typed(person.name)).join(", ")
+  match @kind {
+    :weekly => "weekly: {child} | Tue | {adults}"
+    :exception => "only: {child} | {year}-01-12 | {adults}"
+    :prohibition => "never: {child} | {adults}"
+  }
+}
+
+fn ModelRule.is_mistake(self, model: [ModelRule], people: [Person]) -> Bool {
+  prohibited = model
+    .filter(rule => rule.kind == :prohibition and rule.is_for_mia == @is_for_mia)
+    .flat_map(rule => rule.named(people))
+  @named(people).any(
+    adult => not prohibited.has(adult) and prohibited.any(barred => {
+      meant(barred.name).all(word => meant(adult.name + adult.note).has(word))
+        or meant(adult.name).all(word => meant(barred.name).has(word))
+    })
+  )
+}
+
+fn refused_lines(file: Str) -> List<Int> {
+  _ = prepare(grammar.parse(file), tuesday) catch school.Refused(refused) {
+    return Set.of(refused.mistakes.map(mistake => mistake.line_number)).keys()
+  }
+
+  []
+}
+
+test "just the rules that name someone like a prohibited adult are refused" (
+  drawn: People,
+  model: ModelRules,
+) {
+  var people = List<Person>()
+  for person in drawn {
+    if people.all(other => meant(other.name) != meant(person.name)) { people.push(person) }
+  }
+
+  var lines = List<Text>(), expected = List<Int>()
+  for index, rule in model {
+    lines.push(rule.line(people, year: 2000 + index))
+    if rule.is_mistake(model, people) { expected.push(lines.size) }
+  }
+
+  for person in people {
+    note = if person.note.is_empty() { "" } else { " | {typed(person.note)}" }
+    lines.push("adult: {typed(person.name)}{note}")
+  }
+
+  file = "{lines.join("\n")}\nclass: Owls\nchild: Mia | Owls\nchild: Leo | Owls"
+  expect refused_lines(file) == expected
+}
