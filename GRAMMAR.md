@@ -71,6 +71,20 @@ child may share a name with an adult.
      P, Rho and Er. So do the Arabic, Persian and Urdu forms of yeh, kaf and heh. `look_alike` in
      [src/names.stet](src/names.stet) lists them all.
 3. No two `only` lines for one child may share a date.
-4. There has to be at least one classroom.
+4. No `weekly` or `only` line may name an adult who isn't prohibited for that child, but could be
+   taken for one who is. That means either of these:
+   - Every word of the prohibited adult's name is somewhere in this adult's name or note, taken
+     together, in any order. So if `Rick Doyle` is prohibited, the line can't name
+     `Rick Doyle (father)`, `Rick and Ana Doyle` or an `Ana Doyle` whose note is `or Rick`.
+   - Every word of this adult's name is in the prohibited adult's name, as when the line names
+     `Rick Doyle`, and `Rick Doyle (father)` is prohibited.
+
+   A **word** is a whole run of letters and digits, so Patrick doesn't hold Rick, and O'Neil is two
+   words. Rule 2 says what a letter is, and words are compared as names are there. An accent, an
+   invisible character or Arabic's joining stroke doesn't end a word.
+
+   To put it right, prohibit both, reword the note, or give each name a word that the other lacks,
+   as in `Rick Doyle Sr` and `Rick Doyle Jr`.
+5. There has to be at least one classroom.
 
 A file that breaks anything on this page, even for a date long past, gets no sheets.

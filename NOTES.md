@@ -1,11 +1,6 @@
 # Notes
 
 ## Open questions about the spec
-- **Should a name that contains a prohibited adult's name be refused?** It isn't, since that's how
-  namesakes are told apart. So if a weekly rule has `Rick Doyle (father)` or `Ana and Rick Doyle`,
-  and `Rick Doyle` is declared and prohibited, the sheet has one under each label. A note isn't
-  read either, so `Ana Doyle | or Rick Doyle` is printed beside "May go with". The program could
-  warn of these, or refuse them, at the cost of false alarms such as `Rick Doyle Jr`.
 - **Should a comment that holds `never:` be refused?** It isn't, so a prohibition can be lifted by
   putting a # before it. But one that runs onto the end of a comment, because a line break was
   deleted, is then lost without a word.
@@ -30,6 +25,8 @@
 4. Every child is on their classroom's sheet, once. A child whom nobody may take has a warning.
 5. If a line can't be understood or names someone unknown, it's pointed to and no sheets are printed.
 6. The parser accepts just what GRAMMAR.md describes.
+7. No sheet allows a child to go with an adult whose name and note hold every word of the name of
+   someone prohibited for that child.
 
 ## Other rules that a user would notice
 - Sheets come in the order of the `class` lines, and a classroom with no children still gets one.
@@ -37,6 +34,9 @@
 - Names are printed as they were declared, and adults in the order that the rules name them.
 - A rule may name a prohibited adult without being a mistake. If that leaves an exception with
   nobody, the child gets the warning, and the weekly rules don't come back.
+- An adult who could be taken for several prohibited ones is reported with the first of them. An
+  undeclared name is only reported as unknown, and isn't compared until it's declared.
+- A name with no words, such as a lone ʻokina, could be taken for any other.
 - A child who has an exception that day is marked "Change today".
 - Weekends and holidays are days like any other.
 - A page is 72 columns by at most 56 lines. Nothing is ever cut short, so a word that's wider than a

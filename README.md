@@ -33,8 +33,9 @@ or `> sheets.txt` to save it. Warnings and mistakes go to standard error, so the
 | 3 | The sheets couldn't all be written. |
 
 The program knows people only by name. If one person is declared as both Rick and Richard, it takes
-them for two, so give each adult just one `adult:` line, and put just one person on it. A note is
-printed as it's written, so a prohibition doesn't remove a name from someone else's note.
+them for two, so give each adult just one `adult:` line, and put just one person on it. A file
+is refused if it allows a child someone whose name or note could be taken for a prohibited adult's
+name, such as `Rick Doyle (father)` for `Rick Doyle`.
 
 ## What's proved
 These hold for every file and date, in any run that doesn't crash or run out of memory.
@@ -47,13 +48,14 @@ These hold for every file and date, in any run that doesn't crash or run out of 
 
 **From the parsed lines to each sheet's lists**
 - No sheet allows an adult whom a `never:` line bars from that child.
+- Nor does it allow one whose name and note hold every word of such an adult's name.
 - The adults allowed are exactly those on the child's `only:` line for that date, or if there's none
   those on the child's `weekly:` lines for that day, less anyone prohibited. The adults listed as
   prohibited are exactly those on the child's `never:` lines. Each has a declared name and note.
 - Each classroom has one sheet. Every child is on their classroom's sheet once, and on no other.
 - A file is refused just when it has no classroom, or a line is rejected by the parser, uses an
-  undeclared name, repeats a name or clashes with an earlier exception. A mistake is recorded for
-  each such line, and for no other.
+  undeclared name, repeats a name, clashes with an earlier exception or names an adult who could be
+  taken for a prohibited one. A mistake is recorded for each such line, and for no other.
 
 **From the lists to the pages**
 - Each child's entry begins once, and all of it is on the sheet's pages. Whatever is placed below a
@@ -70,6 +72,8 @@ These hold for every file and date, in any run that doesn't crash or run out of 
 - **Which spellings match, and which are too alike to declare.** The proofs take both from
   src/names.stet, and they take dates and weekdays from Stet's library. So a prohibition is proved
   to bar one declared name, and it's only tested that a look-alike can't be declared beside it.
+- **How a name or a note is split into words,** and which words match. The proofs take that from
+  src/names.stet too.
 - **The words on the page.** The proofs don't say how one name, label or header is worded or wrapped,
   or how long a page is, and the claim on joining the pages only repeats its code. Generated pages
   are read back one at a time, and compared with the lists.

@@ -1,11 +1,11 @@
 // What a file's lines mean, as SPEC.md and GRAMMAR.md give it. Only claims use these definitions.
-// They share only `Name.outline` with the code that they judge, so that a slip elsewhere can't
-// change both.
+// They share only `Name.outline` and `names.words_of` with the code that they judge, so that a slip
+// elsewhere can't change both.
 //
 // A child or an adult is given by the key of their name.
 import time { Date }
 import ./grammar { Content }
-import ./names { Name }
+import ./names { Name, words_of }
 import ./rules { Adult, Period }
 
 // Prohibitions override everything, and an exception replaces the weekly rules on its own dates.
@@ -53,13 +53,14 @@ pub spec fn weekly_rule_names(lines: [Content], child: Str, adult: Str, date: Da
   }
 }
 
-// The line can't be understood, or it breaks one of rules 1 to 3 in "The whole file".
+// The line can't be understood, or it breaks one of rules 1 to 4 in "The whole file".
 pub spec fn is_mistaken(lines: [Content], index: Int) -> Bool {
   0 <= index < lines.size
     and (lines[index] is :unreadable(_)
       or has_unknown_name(lines[index], lines)
       or repeats_a_name(lines, index)
-      or repeats_a_date(lines, index))
+      or repeats_a_date(lines, index)
+      or has_confusing_name(lines[index], lines))
 }
 
 pub spec fn has_unknown_name(line: Content, lines: [Content]) -> Bool {
@@ -116,6 +117,37 @@ pub spec fn share_a_date(these: [Period], those: [Period]) -> Bool {
   any date: Date { has_date(these, date) and has_date(those, date) }
 }
 
+pub spec fn has_confusing_name(line: Content, lines: [Content]) -> Bool {
+  opaque
+  :statement(statement) = line else return false
+  match statement {
+    :weekly(child, _, named) | :exception(child, _, named) => any name in named {
+      is_confusing(lines, child.key, name.key)
+    }
+    :classroom(_) | :child(..) | :adult(_) | :prohibition(..) => false
+  }
+}
+
+// The adult isn't prohibited for the child, but could be taken for one who is.
+pub spec fn is_confusing(lines: [Content], child: Str, adult: Str) -> Bool {
+  not prohibits(lines, child, adult) and any named: Adult {
+    any barred: Adult {
+      declares(lines, named)
+        and named.name.key == adult
+        and declares(lines, barred)
+        and prohibits(lines, child, barred.name.key)
+        and could_be_taken_for(named, barred)
+    }
+  }
+}
+
+pub spec fn could_be_taken_for(adult: Adult, barred: Adult) -> Bool {
+  opaque
+  (every word in words_of(barred.name.text) {
+    words_of(adult.name.text).has(word) or words_of(adult.note).has(word)
+  }) or every word in words_of(adult.name.text) { words_of(barred.name.text).has(word) }
+}
+
 pub spec fn enrolls(lines: [Content], child: Name, classroom: Str) -> Bool {
   any line in lines {
     line is :statement(:child(name, room)) and name == child and room.key == classroom
@@ -128,9 +160,11 @@ pub spec fn declares_classroom(lines: [Content], classroom: Name) -> Bool {
 
 // Each of these adults has the name and the note of an `adult` line.
 pub spec fn declares_all(lines: [Content], adults: [Adult]) -> Bool {
-  every adult in adults {
-    any line in lines { line is :statement(:adult(declared)) and declared == adult }
-  }
+  every adult in adults { declares(lines, adult) }
+}
+
+pub spec fn declares(lines: [Content], adult: Adult) -> Bool {
+  any line in lines { line is :statement(:adult(declared)) and declared == adult }
 }
 
 pub spec fn has_date(periods: [Period], date: Date) -> Bool {

@@ -3,6 +3,7 @@
 part proofs/mistakes
 
 import time { Date }
+import ./confusion { Prohibitions }
 import ./grammar { Content, Statement, SyntaxError }
 import ./meaning { has_unknown_name }
 import ./names { Name }
@@ -22,6 +23,7 @@ pub type Problem =
   | unknown(Mention, alike: Declaration?)
   | declared_again(Mention, earlier: Declaration)
   | overlap(date: Date, earlier_line_number: Int)
+  | confusing(adult: Name, prohibited: Name)
 
 pub data Mistake { line_number: Int, problem: Problem }
 
@@ -33,6 +35,7 @@ pub fn Problem.message(self) -> Text {
     :declared_again(again, earlier) => "line {earlier.line_number} already has the {again.role.noun} \"{earlier.name.text}\". Remove one, or if they're different, add something to one name"
     :overlap(date, line_number) =>
       "line {line_number} is also an exception for this child on {date}. Give each date just one"
+    :confusing(adult, prohibited) => "by name or note, \"{adult.text}\" could be taken for \"{prohibited.text}\", who is prohibited for this child. Prohibit both, reword the note, or give each name a word that the other lacks, as in Rick Doyle Sr and Rick Doyle Jr"
   }
 }
 
@@ -48,7 +51,28 @@ pub fn find(lines: [Content]) -> List<Mistake> {
 
   claim are_all_of(result, lines)
 
-  var mistakes = unreadable_lines(lines) + repeats(lines) + unknown_names(lines) + overlaps(lines)
+  var mistakes = unreadable_lines(lines)
+    + repeats(lines)
+    + unknown_names(lines)
+    + overlaps(lines)
+    + confusing_names(lines)
+  prove every index in 0..lines.size {
+    if meaning.repeats_a_name(lines, index) { points_to(mistakes, index) }
+  }
+
+  prove every index in 0..lines.size {
+    if meaning.repeats_a_date(lines, index) { points_to(mistakes, index) }
+  }
+
+  prove every index in 0..lines.size {
+    if has_unknown_name(lines[index], lines) { points_to(mistakes, index) }
+  }
+
+  prove every index in 0..lines.size {
+    if meaning.has_confusing_name(lines[index], lines) { points_to(mistakes, index) }
+  }
+
+  prove are_all_of(mistakes, lines)
   mistakes.sort_by(mistake => mistake.line_number)
   mistakes
 }
@@ -267,4 +291,35 @@ fn shared_date(these: [Period], those: [Period]) -> Date? {
   }
 
   none
+}
+
+fn confusing_names(lines: [Content]) -> List<Mistake> {
+  claim every index, line in lines {
+    if meaning.has_confusing_name(line, lines) { points_to(result, index) }
+  }
+
+  claim every mistake in result {
+    lines.get(mistake.line_number - 1) is some(line) and meaning.has_confusing_name(line, lines)
+  }
+
+  prohibitions = Prohibitions(lines)
+  var mistakes = List<Mistake>()
+  for index, line in lines {
+    invariant every at in 0..index {
+      if meaning.has_confusing_name(lines[at], lines) { points_to(mistakes, at) }
+    }
+
+    invariant every mistake in mistakes {
+      1 <= mistake.line_number <= index
+        and meaning.has_confusing_name(lines[mistake.line_number - 1], lines)
+    }
+
+    :statement(:weekly(child, _, named) | :exception(child, _, named)) = line else continue
+    mistakes.append(named.filter_map(adult => {
+      prohibited = try prohibitions.confused_with(child, adult)
+      Mistake { line_number: index + 1, problem: :confusing(adult, prohibited) }
+    }))
+  }
+
+  mistakes
 }

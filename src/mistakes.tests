@@ -72,3 +72,35 @@ test "all the mistakes are found at once, in order" {
   file = "never: Mia | Al\n\nclass: A\nclass: A\nnevr\nchild: Mia | A"
   expect find(grammar.parse(file)).map(mistake => mistake.line_number) == [1, 4, 5]
 }
+
+fn confusion_message(line_number: Int, adult: Str, prohibited: Str) -> Text {
+  "{line_number}: by name or note, \"{adult}\" could be taken for \"{prohibited}\", who is prohibited for this child. Prohibit both, reword the note, or give each name a word that the other lacks, as in Rick Doyle Sr and Rick Doyle Jr"
+}
+
+test "each adult who could be taken for a prohibited one is named beside them" {
+  expect messages([
+    "{each("weekly: Mia | Sun", "only: Mia | 1999-01-01")} | Al, Bo, Cy, García",
+    "never: MIA | al, josé garcía",
+    "adult: Bo | Al's wife",
+    "adult: Cy | Alan's wife",
+    "adult: García",
+  ]) == [confusion_message(6, "Bo", "Al"), confusion_message(6, "García", "José García")]
+}
+
+test "a prohibited adult's own note doesn't count, and nor does an adult whom no rule names" {
+  expect messages(["adult: Bo | Al", "adult: Bo Jr", "never: Mia | Bo", "weekly: Mia | Mon | Al"])
+    .is_empty()
+}
+
+test "a name with no words could be taken for any other" {
+  (adult, prohibited) = each(("Al", "\u{1c3}"), ("\u{1c3}", "Al"))
+  expect messages(["weekly: Mia | Mon | {adult}", "never: Mia | {prohibited}", "adult: \u{1c3}"])
+    == [confusion_message(6, adult, prohibited)]
+}
+
+test "an undeclared adult is only reported as unknown" {
+  (adult, prohibited, line_number) = each(("Al Jr", "Al", 6), ("Al", "Al Jr", 7))
+  expect messages(["weekly: Mia | Mon | {adult}", "never: Mia | {prohibited}"]) == [
+    "{line_number}: there's no adult called \"Al Jr\". Check the spelling, or add the missing adult: line",
+  ]
+}

@@ -74,7 +74,7 @@ pub fn build(lines: [Content]) -> School {
   prove every index in 0..lines.size { not meaning.repeats_a_name(lines, index) }
   proof names_are_distinct(lines)
 
-  adults = Directory(lines.filter_map(adult_of))
+  adults = Directory(lines.filter_map(grammar.adult_of))
   rules_by_child = lines.group_by(line => subject_of(line))
   children = lines.filter_map(child_of).map(child => {
     own_lines = rules_by_child.get(child.name.key) else []
@@ -146,10 +146,6 @@ pub spec fn has_declared_adults(child: Child, lines: [Content]) -> Bool {
 
 fn classroom_of(line: Content) -> Name? {
   if line is :statement(:classroom(name)) { name } else { none }
-}
-
-fn adult_of(line: Content) -> Adult? {
-  if line is :statement(:adult(adult)) { adult } else { none }
 }
 
 fn child_of(line: Content) -> Child? {

@@ -85,6 +85,12 @@ pub fn prepare(lines: [Content], date: Date) -> List<Sheet> {
     prohibitions_win(entry, lines, date)
   }
 
+  prove every sheet in prepared {
+    every entry in sheet.entries { keeps_prohibited_names_out(entry) }
+  } by {
+    nobody_is_confused(entry, lines, date)
+  }
+
   prepared
 }
 

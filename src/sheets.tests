@@ -25,7 +25,7 @@ test "children are in the order of their own alphabet" {
   expect prepared[0].entries.map(entry => entry.child.text).join(" ") == listed
 }
 
-fn expect_namesakes_to_be_refused(barred: Str, allowed: Str) {
+fn expect_namesakes_to_be_refused(barred: Str, allowed: Str, has_same_words: Bool = true) {
   lines = grammar.parse("""
     class: Owls
     child: Mia | Owls
@@ -35,8 +35,17 @@ fn expect_namesakes_to_be_refused(barred: Str, allowed: Str) {
     weekly: Mia | Tue | {allowed}
     """)
 
-  expect prepare(lines, tuesday) fails school.Refused {
-    mistakes: [mistakes.Mistake { line_number: 4, problem: :declared_again(..) }],
+  if has_same_words {
+    expect prepare(lines, tuesday) fails school.Refused {
+      mistakes: [
+        mistakes.Mistake { line_number: 4, problem: :declared_again(..) },
+        mistakes.Mistake { line_number: 6, problem: :confusing(..) },
+      ],
+    }
+  } else {
+    expect prepare(lines, tuesday) fails school.Refused {
+      mistakes: [mistakes.Mistake { line_number: 4, problem: :declared_again(..) }],
+    }
   }
 }
 
@@ -49,7 +58,6 @@ test "a prohibited adult can't be allowed by another apostrophe, accent or stray
   (barred, allowed) = each(
     ("Rick O'Neil", "Rick O\u{2bc}Neil"),
     ("Ka'imi", "Ka\u{2bb}imi"),
-    ("Said", "Sa\u{2bf}id"),
     ("Rick Doyle", "Rick\u{f020}Doyle"),  // This is a space in a word processor's Symbol font.
     ("احمد", "أحمد"),
     ("محمد", "مُحَمَّد"),
@@ -58,6 +66,7 @@ test "a prohibited adult can't be allowed by another apostrophe, accent or stray
   )
 
   expect_namesakes_to_be_refused(barred, allowed)
+  expect_namesakes_to_be_refused("Said", "Sa\u{2bf}id", has_same_words: false)
 }
 
 test "a prohibited adult can't be allowed by a letter from another keyboard" {

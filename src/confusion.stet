@@ -1,0 +1,141 @@
+// Finds the prohibited adult whom another could be taken for, by rule 4 of "The whole file" in
+// GRAMMAR.md.
+import ./grammar { Content }
+import ./meaning
+import ./names { Name, words_of }
+import ./rules { Adult }
+
+// An adult's words are worked out once, since they may be compared with many others'.
+type Profile { adult: Adult, name_words: Set<Text>, note_words: Set<Text> }
+  claim every word: Text {
+    @name_words.has(word) == words_of(@adult.name.text).has(word)
+  }
+  claim every word: Text { @note_words.has(word) == words_of(@adult.note).has(word) }
+
+fn Profile.new(adult: Adult) -> Profile {
+  claim result.adult == adult
+
+  Profile {
+    adult,
+    name_words: Set.of(words_of(adult.name.text)),
+    note_words: Set.of(words_of(adult.note)),
+  }
+}
+
+fn Profile.could_be_taken_for(self, barred: Profile) -> Bool {
+  claim result == meaning.could_be_taken_for(@adult, barred.adult)
+
+  barred.name_words.all(word => @name_words.has(word) or @note_words.has(word))
+    or barred.name_words.has_all(@name_words)
+}
+
+// The declared adults, by key. One who was declared again with another note has two profiles.
+type Profiles { by_key: Map<Text, List<Profile>> }
+  claim every key, declared in @by_key {
+    every profile in declared { profile.adult.name.key == key }
+  }
+
+fn Profiles.new(adults: [Adult]) -> Profiles {
+  claim every adult: Adult { result.has(adult) == adults.has(adult) }
+
+  profiles = rules.without_repeats(adults).map(Profile.new)
+  prove every adult in adults {
+    any profile in profiles { profile.adult == adult }
+  }
+
+  prove every profile in profiles { adults.has(profile.adult) }
+  by_key = profiles.group_by(profile => profile.adult.name.key)
+  prove every _, declared in by_key {
+    every profile in declared { profiles.has(profile) }
+  }
+
+  Profiles { by_key }
+}
+
+spec fn Profiles.has(self, adult: Adult) -> Bool {
+  @by_key.get(adult.name.key) is some(declared)
+    and any profile in declared { profile.adult == adult }
+}
+
+// Tries each profile that has the key `adult`.
+fn Profiles.first_like_any(self, adult: Str, prohibited: Set<Text>) -> Name? {
+  claim (result is not none) == any named: Adult {
+    any barred: Adult {
+      @has(named)
+        and named.name.key == adult
+        and @has(barred)
+        and prohibited.has(barred.name.key)
+        and meaning.could_be_taken_for(named, barred)
+    }
+  }
+
+  for profile in try @by_key.get(adult) {
+    if @first_like(profile, prohibited) is some(name) {
+      prove @has(profile.adult)
+      return name
+    }
+  }
+
+  none
+}
+
+fn Profiles.first_like(self, profile: Profile, prohibited: Set<Text>) -> Name? {
+  claim (result is not none) == any barred: Adult {
+    @has(barred)
+      and prohibited.has(barred.name.key)
+      and meaning.could_be_taken_for(profile.adult, barred)
+  }
+
+  for key in prohibited {
+    declared = @by_key.get(key) else continue
+    barred = declared.first_where(other => profile.could_be_taken_for(other)) else continue
+    prove @has(barred.adult)
+    return barred.adult.name
+  }
+
+  none
+}
+
+// `by_child` has the keys of the adults who are prohibited for each child.
+pub type Prohibitions { by_child: Map<Text, Set<Text>>, profiles: Profiles }
+
+pub fn Prohibitions.new(lines: [Content]) -> Prohibitions {
+  claim result.are_from(lines)
+
+  var by_child = Map<Text, Set<Text>>()
+  for index, line in lines {
+    invariant has_prohibitions(by_child, lines[..index])
+
+    :statement(:prohibition(child, barred)) = line else continue
+    by_child.get_or_insert(child.key, Set()).extend(barred.map(name => name.key))
+  }
+
+  Prohibitions { by_child, profiles: Profiles(lines.filter_map(grammar.adult_of)) }
+}
+
+// Returns the first prohibited adult whom `adult` could be taken for, unless `adult` is prohibited
+// too.
+pub fn Prohibitions.confused_with(self, child: Name, adult: Name) -> Name? {
+  claim every lines: [Content] {
+    if @are_from(lines) {
+      (result is not none) == meaning.is_confusing(lines, child.key, adult.key)
+    }
+  }
+
+  prohibited = try @by_child.get(child.key)
+  if prohibited.has(adult.key) { none } else { @profiles.first_like_any(adult.key, prohibited) }
+}
+
+pub spec fn Prohibitions.are_from(self, lines: [Content]) -> Bool {
+  has_prohibitions(@by_child, lines)
+    and every adult: Adult { @profiles.has(adult) == meaning.declares(lines, adult) }
+}
+
+spec fn has_prohibitions(by_child: Map<Text, Set<Text>>, lines: [Content]) -> Bool {
+  every child: Text {
+    every adult: Text {
+      meaning.prohibits(lines, child, adult)
+        == (by_child.get(child) is some(keys) and keys.has(adult))
+    }
+  }
+}
