@@ -237,6 +237,34 @@ test "both namesakes may be prohibited, and another child's prohibitions don't c
   })
 }
 
+test "a prohibition that has run onto the end of a comment stops the sheets" with scenarios {
+  start = sam + "adult: Rick Doyle\nweekly: Sam Doyle | Mon to Fri | Rick Doyle\n"
+  comment = each("# Court order of 4 January never:", "# Court order of 4 JanuaryNever :")
+  with_tool(() => expect_refusal("{start}{comment} Sam Doyle | Rick Doyle\n", line_number: 5))
+}
+
+test "other comments are ignored, even if they say never or hold another rule" with scenarios {
+  file = sam + """
+    adult: Ana Doyle | mother
+    # Each never: line needs a court order on file.
+    # Room 4 | never: leave the gate open
+    # only: Sam Doyle | 2027-01-12 | nobody
+    weekly: Sam Doyle | Mon to Fri | Ana Doyle
+    """
+
+  with_tool(() => {
+    write_file("good.txt", file)
+    expect run_command("good.txt 2027-01-12") == CommandResult {
+      stdout: room_4_header + """
+        Sam Doyle
+           May go with    Ana Doyle - mother
+        ------------------------------------------------------------------------
+
+        """,
+    }
+  })
+}
+
 test "an empty file isn't taken for an empty school" with scenarios {
   with_tool(() => {
     write_file("empty.txt", each("", "# Nothing yet\n"))
