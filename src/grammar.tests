@@ -6,7 +6,7 @@ fn period(first: Str, last: Str) -> Period {
 }
 
 test "blank lines and comments say nothing" {
-  expect parse_line(each("", " \t\u{a0}", "#", "  # never: Mia | Rick")) is none
+  expect parse_line(each("", " \t\u{a0}", "#", "  # weekly: Mia | Tue | Rick")) is none
 }
 
 test "each kind of statement" {
@@ -207,9 +207,21 @@ fn Reference.statement(edit self, line: Str) -> Statement {
   }
 }
 
+fn Reference.comment(edit self) {
+  while not @tokens.is_empty() {
+    word = @tokens.remove(0).lower_ascii()
+    if word.ends_with("never") and @tokens.first() == ":" and @tokens.has("|") { fail Rejected {} }
+  }
+}
+
 fn reference_parse(line: Str) -> Statement? {
   var reference = Reference { tokens: tokens_of(line) }
-  if reference.tokens.is_empty() or reference.skip("#") { return none }
+  if reference.tokens.is_empty() { return none }
+  if reference.skip("#") {
+    reference.comment()
+    return none
+  }
+
   statement = reference.statement(line)
   if not reference.tokens.is_empty() { fail Rejected {} }
   statement
@@ -297,22 +309,63 @@ fn with_slips(sample: Str, slips: [Slip]) -> Text {
   parts.join("")
 }
 
-test "the parser agrees with a second one on every single slip in each kind of line" {
-  for sample in samples {
-    expect parse_line(with_slips(sample, [])) is not none
-    for position in 0..=sample.split('~').count() {
-      for piece in 0..pieces.size {
-        for replaces in [false, true] {
-          slip = Slip { position: u8(position), piece, replaces }
-          expect_parsers_to_agree(with_slips(sample, [slip]))
-        }
+fn with_each_slip(sample: Str) -> List<Text> {
+  var lines = List<Text>()
+  for position in 0..=sample.split('~').count() {
+    for piece in 0..pieces.size {
+      for replaces in [false, true] {
+        lines.push(with_slips(sample, [Slip { position: u8(position), piece, replaces }]))
       }
     }
   }
+
+  lines
+}
+
+test "the parser agrees with a second one on every single slip in each kind of line" {
+  for sample in samples {
+    expect parse_line(with_slips(sample, [])) is not none
+    for line in with_each_slip(sample) { expect_parsers_to_agree(line) }
+  }
+}
+
+test "the parser agrees with a second one on every single slip in a comment" {
+  sample = each(
+    "#~ ~Order~ ~never~ ~:~Mia~|~Al",
+    "#~Mia~|~never~:~Al~:~Bo",
+    "#~never~ ~mind~:~only~:~Mia~|~Al~|~never~:",
+  )
+
+  for line in with_each_slip(sample) { expect_parsers_to_agree(line) }
 }
 
 test "the parser agrees with a second one after several slips" (sample: SampleIndex, slips: Slips) {
   expect_parsers_to_agree(with_slips(samples[sample], slips))
+}
+
+fn is_prohibition(line: Str) -> Bool {
+  statement = parse_line(line) catch _ { return false }
+  statement is some(:prohibition(..))
+}
+
+test "no line that's read as a prohibition can hide at the end of any comment" (
+  start: List<PieceIndex>,
+  text: Text,
+) {
+  comment = "#{start.map(piece => pieces[piece]).join("")}{text}"
+  for line in with_each_slip("NeVeR~:~Mia~|~Al") {
+    if is_prohibition(line) { expect is_rejected(comment + line) }
+  }
+}
+
+test "a comment is refused for just the spacing that a prohibition may have" {
+  set_time_limit(120s)
+  for code in 0..0x10000 {
+    c = Char.of(u32(code)) else continue
+    if c == ':' or is_rejected("#{c}") { continue }
+    line = "never{c}{c}: Mia | Al"
+    expect is_rejected("# Order{line}") == is_prohibition(line)
+  }
 }
 
 test "a line's lists are never cut short" {

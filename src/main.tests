@@ -465,8 +465,9 @@ fn allows_rick(file: [u8]) -> Bool {
   layout.render(prepared, tuesday).contains("May go with    Rick")
 }
 
-test "no slip of one byte loses a prohibition, unless it makes the line a comment" {
-  start = "class: A\nchild: Sam | A\nadult: Rick\nweekly: Sam | Tue | Rick\nadult: Al | uncle"
+test "no slip of one byte loses a prohibition, unless a # takes the place of its first letter" {
+  above = each("adult: Al | uncle", "# Court order")
+  start = "class: A\nchild: Sam | A\nadult: Rick\nweekly: Sam | Tue | Rick\n{above}"
   line = "\nnever: Sam | Rick\n".bytes
   expect allows_rick(start)
   for at in 0..line.size {
@@ -475,7 +476,7 @@ test "no slip of one byte loses a prohibition, unless it makes the line a commen
       typed: List<u8> = [u8(byte)]
       is_comment = at == 1 and byte == '#'
       expect allows_rick(concat([start, line[..at], typed, line[at + 1..]])) == is_comment
-      expect allows_rick(concat([start, line[..at], typed, line[at..]])) == is_comment
+      expect not allows_rick(concat([start, line[..at], typed, line[at..]]))
     }
   }
 }
