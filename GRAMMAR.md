@@ -30,7 +30,7 @@ Unicode line or paragraph separator, a mark that changes the direction of text, 
 private characters U+10FE80 to U+10FEFF, which stand in for bytes that aren't UTF-8.
 
 ```text
-line      = nothing | "#" anything | statement
+line      = nothing | "#" comment | statement
 statement = "class"  ":" name
           | "child"  ":" name "|" name
           | "adult"  ":" name [ "|" note ]
@@ -43,7 +43,10 @@ dates     = date [ "to" date ] { "," date [ "to" date ] }
 ```
 
 - Spaces (tabs and Unicode's other spaces too) may surround any part, and have to surround `to`.
-- The quoted words and the days may be in upper or lower case.
+- The quoted words, the days and the `never` in a comment may be in upper or lower case.
+- A **comment** is any text that doesn't hold `never`, even at the end of another word, then any
+  spaces, a colon, and somewhere later a `|`. That could be a prohibition whose line break was
+  deleted. So to lift a prohibition, delete its line. A `#` in front does switch off any other rule.
 - A **day** is `Monday` to `Sunday`, or its first three letters.
 - A **date** is YYYY-MM-DD, and has to be in the calendar.
 - A range includes both ends, and can't run backward. The week begins on Monday.

@@ -1,9 +1,6 @@
 # Notes
 
 ## Open questions about the spec
-- **Should a comment that holds `never:` be refused?** It isn't, so a prohibition can be lifted by
-  putting a # before it. But one that runs onto the end of a comment, because a line break was
-  deleted, is then lost without a word.
 - **Should the file have to end with a closing line?** It doesn't, so a file that was cut short
   still gets sheets if what's left makes sense, without the prohibitions that were cut off.
 - **What if two exceptions for one child cover the same date?** Adding them together could allow
@@ -27,6 +24,7 @@
 6. The parser accepts just what GRAMMAR.md describes.
 7. No sheet allows a child to go with an adult whose name and note hold every word of the name of
    someone prohibited for that child.
+8. A well-formed prohibition that has run onto the end of a comment stops the sheets.
 
 ## Other rules that a user would notice
 - Sheets come in the order of the `class` lines, and a classroom with no children still gets one.

@@ -69,6 +69,8 @@ These hold for every file and date, in any run that doesn't crash or run out of 
 - **That the parser reads a line as GRAMMAR.md says.** It's compared with a second parser on
   thousands of slightly damaged lines. Every character is tried in a comment, and every one-byte
   slip in a sample prohibition.
+- **That a comment which holds a prohibition is refused.** Lines that parse as prohibitions are put
+  at the end of generated comments.
 - **Which spellings match, and which are too alike to declare.** The proofs take both from
   src/names.stet, and they take dates and weekdays from Stet's library. So a prohibition is proved
   to bar one declared name, and it's only tested that a look-alike can't be declared beside it.

@@ -24,6 +24,7 @@ pub table Keyword | word: Str | form: Str {
 pub type SyntaxError =
   | not_utf8
   | control_character
+  | prohibition_in_comment
   | unknown_keyword
   | second_colon
   | hash
@@ -39,6 +40,7 @@ pub fn SyntaxError.message(self) -> Text {
   match self {
     :not_utf8 => "this isn't UTF-8 text. Save the file as plain text, with the encoding UTF-8"
     :control_character => "there's a hidden control character here. Type the line again"
+    :prohibition_in_comment => "this comment holds a prohibition. Put the prohibition on its own line, or delete it if it has been lifted"
     :unknown_keyword =>
       "a line has to begin with class:, child:, adult:, weekly:, only:, never: or #"
     :second_colon => "a line can have only one colon. Have two lines run together?"
@@ -110,8 +112,16 @@ fn parse_line(bytes: [u8]) -> Statement? {
   }
 
   text = unicode.trim(line)
+  if text.starts_with("#") and holds_prohibition(text) { fail SyntaxError.prohibition_in_comment }
   if text.is_empty() or text.starts_with("#") { return none }
   parse_statement(text)
+}
+
+// A deleted line break leaves no space before "never", so it may be the end of another word.
+fn holds_prohibition(comment: Str) -> Bool {
+  (before_bar, some(_)) = comment.cut_last('|') else return false
+  (heads, some(_)) = before_bar.cut_last(':') else return false
+  heads.split(':').any(head => unicode.trim(head).lower_ascii().ends_with(Keyword.prohibition.word))
 }
 
 fn parse_statement(text: Str) -> Statement {

@@ -73,6 +73,10 @@ test "each kind of unreadable line is explained, with its number and its text" w
     ),
     ("class: A never: B", "a line can have only one colon. Have two lines run together?"),
     ("class: A # B", "a # can only begin a line. Put a comment on a line of its own"),
+    (
+      "# never: Sam Doyle | Rick Doyle",
+      "this comment holds a prohibition. Put the prohibition on its own line, or delete it if it has been lifted",
+    ),
     ("never: Sam Doyle", "write this line as never: CHILD | ADULTS"),
     ("never: Sam Doyle |", "a name is missing, or has no letter or digit"),
     ("class: A, B", "\"A, B\" has to be one name, with no comma"),
