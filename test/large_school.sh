@@ -36,3 +36,13 @@ code=0
 [ "$code" = 1 ] || { echo "expected exit code 1, but got $code"; exit 1; }
 [ ! -s sheets ] || { echo "sheets were printed despite the mistake"; exit 1; }
 expect_count 1 '^school.txt:102801: there.s no adult called "Strangr 7"' errors
+
+# So does a namesake of a prohibited adult, who's found among all the others.
+sed '$d' school.txt > namesake.txt
+printf 'adult: Aunt | or Stranger 7\nonly: Child 7 | 2026-09-07 | Aunt\n' >> namesake.txt
+code=0
+"$PROGRAM" namesake.txt 2027-01-12 > sheets 2> errors || code=$?
+[ "$code" = 1 ] || { echo "expected exit code 1 for the namesake, but got $code"; exit 1; }
+[ ! -s sheets ] || { echo "sheets were printed despite the namesake"; exit 1; }
+expect_count 1 '^namesake.txt:' errors
+expect_count 1 '^namesake.txt:102802: .*"Aunt" could be taken for "Stranger 7"' errors

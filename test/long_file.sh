@@ -12,9 +12,11 @@ start() {
 grep -q 'NEVER WITH  *Rick' sheets || { echo "the prohibition is missing"; exit 1; }
 ! grep 'May go with' sheets || { echo "a prohibited adult is allowed"; exit 1; }
 
-{ start; printf 'nevr: Sam | Rick'; } > school.txt
-code=0
-"$PROGRAM" school.txt 2027-01-12 > sheets 2> errors || code=$?
-[ "$code" = 1 ] || { echo "expected exit code 1, but got $code"; exit 1; }
-[ ! -s sheets ] || { echo "sheets were printed despite the mistake"; exit 1; }
-grep -q '^school.txt:1000005: ' errors || { echo "the last line wasn't pointed to"; exit 1; }
+for last in 'nevr: Sam | Rick' '# Court order never: Sam | Rick'; do
+  { start; printf '%s' "$last"; } > school.txt
+  code=0
+  "$PROGRAM" school.txt 2027-01-12 > sheets 2> errors || code=$?
+  [ "$code" = 1 ] || { echo "expected exit code 1, but got $code"; exit 1; }
+  [ ! -s sheets ] || { echo "sheets were printed despite the mistake"; exit 1; }
+  grep -q '^school.txt:1000005: ' errors || { echo "the last line wasn't pointed to"; exit 1; }
+done
