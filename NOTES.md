@@ -1,18 +1,10 @@
 # Notes
 
 ## Open questions about the spec
-- **Should the file have to end with a closing line?** It doesn't, so a file that was cut short
-  still gets sheets if what's left makes sense, without the prohibitions that were cut off.
-- **What if two exceptions for one child cover the same date?** Adding them together could allow
-  someone whom the second was meant to replace, and picking one would be a guess. So it's a mistake
-  in the file, whichever date is being printed.
-- **May a sheet name a prohibited adult?** It does, under NEVER WITH, so that a teacher knows whom to
-  turn away. So the sheets shouldn't be posted where visitors can read them.
-- **Can a prohibition have dates?** No. It holds until its line is removed.
-- **How alike may two declared names be?** Those that differ only in case, accents or punctuation
-  are refused, as are the look-alike letters in GRAMMAR.md's rule 2. Other spellings count as two
-  people, so prohibiting one doesn't bar the other: Müller and Mueller, Cæsar and Caesar, and
-  look-alikes that aren't listed, such as the two ways to type some Thai and Malayalam letters.
+- **Should names match when their words are divided differently?** They don't, since GRAMMAR.md's
+  rule 4 compares whole runs of letters and digits. So with `Rick O'Neil` prohibited, a rule may
+  allow `Rick ONeil (father)`. Nor is a name noticed inside a note that's written without spaces,
+  as Chinese and Thai are.
 
 ## Rules that must always hold
 1. A prohibited adult never appears as allowed for that child, whatever else the file says.
@@ -40,3 +32,12 @@
 - A page is 72 columns by at most 56 lines. Nothing is ever cut short, so a word that's wider than a
   page, or a name or note that's longer than one, runs over.
 - A child's entry is only split if it's longer than a page. The name is then repeated.
+
+### Settled by the owner
+- The file needs no closing line. One that was cut short gets sheets if what's left makes sense.
+- Sheets do name prohibited adults, under NEVER WITH, so that a teacher knows whom to turn away. So
+  they shouldn't be posted where visitors can read them.
+- A prohibition has no dates. It holds until its line is deleted.
+- Two exceptions for one child on one date are refused, whichever date is being printed.
+- Müller and Mueller are two people, as are Rick and Richard, and look-alikes that GRAMMAR.md
+  doesn't list. Prohibiting one doesn't bar the other.

@@ -32,10 +32,17 @@ or `> sheets.txt` to save it. Warnings and mistakes go to standard error, so the
 | 2 | The command was mistyped, or the file couldn't be read. |
 | 3 | The sheets couldn't all be written. |
 
-The program knows people only by name. If one person is declared as both Rick and Richard, it takes
-them for two, so give each adult just one `adult:` line, and put just one person on it. A file
-is refused if it allows a child someone whose name or note could be taken for a prohibited adult's
-name, such as `Rick Doyle (father)` for `Rick Doyle`.
+A file is refused if a rule names someone who could be taken for an adult who's prohibited for that
+child, such as `Rick Doyle (father)` for `Rick Doyle`. It's also refused if a comment holds a
+prohibition, so to lift one, delete its line.
+
+## What it doesn't notice
+- **Other spellings and nicknames.** The program knows people only by name. It takes Rick and Richard
+  for two people, and Müller and Mueller too, and it doesn't find O'Neil in `ONeil (father)`. So give
+  each adult just one `adult:` line, put just one person on it, and spell them the same way in notes.
+- **A file that was cut short.** If what's left makes sense, it gets sheets, without any prohibitions
+  that were cut off.
+- **A `weekly:` or `only:` line that has run onto the end of a comment.** It's ignored with the comment.
 
 ## What's proved
 These hold for every file and date, in any run that doesn't crash or run out of memory.
@@ -83,6 +90,8 @@ These hold for every file and date, in any run that doesn't crash or run out of 
 - **The order** of sheets, children and adults, and that an adult is shown just once for a child.
 
 The tests also compare the printed sheets with a simple model's on generated files. Scripts run the
-built program on a file of 40 MB, and on a school of 20,000 children, which takes under a second.
+built program on a file of 40 MB, and on a school of 20,000 children, which takes under a second. Each
+adult in a child's rules is compared with each who's prohibited for that child, so one child with
+10,000 of both takes about five seconds.
 
 That every adult in a rule has been declared is checked again at run time, as the rule is looked up.
