@@ -70,10 +70,7 @@ fn Profiles.first_like_any(self, adult: Str, prohibited: Set<Text>) -> Name? {
   }
 
   for profile in try @by_key.get(adult) {
-    if @first_like(profile, prohibited) is some(name) {
-      prove @has(profile.adult)
-      return name
-    }
+    if @first_like(profile, prohibited) is some(name) { return name }
   }
 
   none

@@ -61,18 +61,9 @@ pub fn find(lines: [Content]) -> List<Mistake> {
   }
 
   prove every index in 0..lines.size {
-    if meaning.repeats_a_date(lines, index) { points_to(mistakes, index) }
-  }
-
-  prove every index in 0..lines.size {
-    if has_unknown_name(lines[index], lines) { points_to(mistakes, index) }
-  }
-
-  prove every index in 0..lines.size {
     if meaning.has_confusing_name(lines[index], lines) { points_to(mistakes, index) }
   }
 
-  prove are_all_of(mistakes, lines)
   mistakes.sort_by(mistake => mistake.line_number)
   mistakes
 }

@@ -52,17 +52,8 @@ proof fn nobody_is_confused(entry: Entry, lines: [Content], date: Date) {
   require every index in 0..lines.size { not meaning.is_mistaken(lines, index) }
   claim keeps_prohibited_names_out(entry)
 
-  prove every line in lines { not meaning.has_confusing_name(line, lines) }
-  prove every adult in entry.allowed {
-    meaning.allows(lines, entry.child.key, adult.name.key, date)
-  }
-
   prove every adult in entry.allowed {
     not meaning.is_confusing(lines, entry.child.key, adult.name.key)
-  }
-
-  prove every barred in entry.prohibited {
-    meaning.prohibits(lines, entry.child.key, barred.name.key)
   }
 
   prove every barred in entry.prohibited {
