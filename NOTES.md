@@ -1,33 +1,44 @@
 # Notes
 
 ## Open questions about the spec
-- **Should names match when their words are divided differently?** They don't, since GRAMMAR.md's
-  rule 4 compares whole runs of letters and digits. So with `Rick O'Neil` prohibited, a rule may
-  allow `Rick ONeil (father)`. Nor is a name noticed inside a note that's written without spaces,
-  as Chinese and Thai are.
+- **Should the warning about a prohibition that may have been left off notice namesakes?** It
+  doesn't, since the owner asked for it when the same adult is prohibited. So with `Rick Doyle`
+  prohibited for Sam alone, `Rick Doyle (father)` may take Sam's sister with no warning. Prohibiting
+  `Rick Doyle` for the family does get that file refused.
 
 ## Rules that must always hold
 1. A prohibited adult never appears as allowed for that child, whatever else the file says.
 2. An exception replaces the weekly rules on its own dates, and on no others.
-3. An adult is shown as allowed just when a rule for that child and that day says so, and no
-   prohibition bars them.
+3. An adult is shown as allowed just when the rules that decide that day name them, and no
+   prohibition that reaches the child bars them. The child's own exception decides, or else an
+   exception for one of the child's families, or else all the weekly rules that reach the child.
 4. Every child is on their classroom's sheet, once. A child whom nobody may take has a warning.
 5. If a line can't be understood or names someone unknown, it's pointed to and no sheets are printed.
 6. The parser accepts just what GRAMMAR.md describes.
 7. No sheet allows a child to go with an adult whose name and note hold every word of the name of
    someone prohibited for that child.
 8. A well-formed prohibition that has run onto the end of a comment stops the sheets.
+9. An adult who's prohibited for a family is never shown as allowed for any child in it, whatever
+   else the file says.
+10. A family's lines never change who may take a child whom it doesn't list.
 
 ## Other rules that a user would notice
 - Sheets come in the order of the `class` lines, and a classroom with no children still gets one.
 - Children are sorted by their names as written, ignoring case, accents, spaces and punctuation.
-- Names are printed as they were declared, and adults in the order that the rules name them.
+- Names are printed as they were declared. Adults are shown once each, in the order that the lines
+  name them, whether those are the child's or a family's. Families aren't printed.
 - A rule may name a prohibited adult without being a mistake. If that leaves an exception with
-  nobody, the child gets the warning, and the weekly rules don't come back.
+  nobody, the child gets the warning, and neither a family's exception nor the weekly rules come
+  back.
+- A family's line that clashes with another exception, or names someone who could be taken for a
+  prohibited adult, gets a mistake for each child whom that affects.
 - An adult who could be taken for several prohibited ones is reported with the first of them. An
   undeclared name is only reported as unknown, and isn't compared until it's declared.
 - A name with no words, such as a lone ʻokina, could be taken for any other.
-- A child who has an exception that day is marked "Change today".
+- A child who has an exception that day, their own or a family's, is marked "Change today".
+- If an adult may take a child that day, but is prohibited for another who shares a family with
+  them, the sheets are printed with a warning on standard error. There's one for each adult and pair
+  of children. They follow the other warnings, in the order of the `family` lines.
 - Weekends and holidays are days like any other.
 - A page is 72 columns by at most 56 lines. Nothing is ever cut short, so a word that's wider than a
   page, or a name or note that's longer than one, runs over.
@@ -38,6 +49,9 @@
 - Sheets do name prohibited adults, under NEVER WITH, so that a teacher knows whom to turn away. So
   they shouldn't be posted where visitors can read them.
 - A prohibition has no dates. It holds until its line is deleted.
-- Two exceptions for one child on one date are refused, whichever date is being printed.
+- Two of a child's own exceptions on one date are refused, whichever date is being printed. So are
+  two family exceptions that reach the same child, even if the child has their own on that date.
 - Müller and Mueller are two people, as are Rick and Richard, and look-alikes that GRAMMAR.md
   doesn't list. Prohibiting one doesn't bar the other.
+- Names whose words are divided differently, like O'Neil and ONeil, aren't taken for each other. Nor
+  is a name noticed inside a note that's written without spaces. Both remain a stated limit.
