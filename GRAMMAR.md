@@ -18,6 +18,7 @@ never: Mia Chen | Rick Doyle
 |-|-|
 | `class: CLASSROOM` | There is such a classroom. |
 | `child: CHILD \| CLASSROOM` | There is such a child, in that classroom. |
+| `family: FAMILY \| CHILDREN` | There is such a family, with these children in it. A child may be in no family, or in several. One who's listed twice counts once. |
 | `adult: ADULT` or `adult: ADULT \| NOTE` | There is such an adult. The note is printed beside the name. |
 | `weekly: CHILD \| DAYS \| ADULTS` | A weekly rule. These adults may take the child on these days. A child's weekly rules add up. |
 | `only: CHILD \| DATES \| ADULTS` | An exception. On these dates, only these adults may take the child, and the weekly rules don't count. Write `nobody` to allow no one. |
@@ -33,6 +34,7 @@ private characters U+10FE80 to U+10FEFF, which stand in for bytes that aren't UT
 line      = nothing | "#" comment | statement
 statement = "class"  ":" name
           | "child"  ":" name "|" name
+          | "family" ":" name "|" names
           | "adult"  ":" name [ "|" note ]
           | "weekly" ":" name "|" days "|" names
           | "only"   ":" name "|" dates "|" ( names | "nobody" )
@@ -57,10 +59,11 @@ dates     = date [ "to" date ] { "," date [ "to" date ] }
   Case pairs I with i, and never with the Turkish ı.
 
 ## The whole file
-Lines may come in any order. Classrooms, children and adults are three separate sets of names, so a
-child may share a name with an adult.
+Lines may come in any order. There are three separate sets of names: one for classrooms, one for
+children and families, and one for adults. So a child or a family may share a name with an adult.
 
-1. Every name that's used has to be declared by a `class`, `child` or `adult` line.
+1. Every name that's used has to be declared by a `class`, `child`, `family` or `adult` line. A
+   family can only list children, and never another family.
 2. No two declarations in one set may have the same letters and digits, ignoring case and accents.
    Otherwise `José García` could be prohibited and still be allowed as `Jose Garcia`. Tell
    namesakes apart by adding to the name, as in `Sam Lee (aunt)`. For this rule:

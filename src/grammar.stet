@@ -7,6 +7,7 @@ import ./rules { Adult, Period, Weekday }
 pub type Statement =
   | classroom(Name)
   | child(name: Name, classroom: Name)
+  | family(name: Name, children: List<Name>)
   | adult(Adult)
   | weekly(child: Name, days: List<Weekday>, adults: List<Name>)
   | exception(child: Name, periods: List<Period>, adults: List<Name>)
@@ -15,6 +16,7 @@ pub type Statement =
 pub table Keyword | word: Str | form: Str {
   classroom       | "class"   | "CLASSROOM"
   child           | "child"   | "CHILD | CLASSROOM"
+  family          | "family"  | "FAMILY | CHILDREN"
   adult           | "adult"   | "ADULT | NOTE, or without the | and the note"
   weekly          | "weekly"  | "CHILD | DAYS | ADULTS"
   exception       | "only"    | "CHILD | DATES | ADULTS"
@@ -42,7 +44,7 @@ pub fn SyntaxError.message(self) -> Text {
     :control_character => "there's a hidden control character here. Type the line again"
     :prohibition_in_comment => "this comment holds a prohibition. Put the prohibition on its own line, or delete it if it has been lifted"
     :unknown_keyword =>
-      "a line has to begin with class:, child:, adult:, weekly:, only:, never: or #"
+      "a line has to begin with class:, child:, family:, adult:, weekly:, only:, never: or #"
     :second_colon => "a line can have only one colon. Have two lines run together?"
     :hash => "a # can only begin a line. Put a comment on a line of its own"
     :wrong_form(keyword) => "write this line as {keyword.word}: {keyword.form}"
@@ -136,6 +138,7 @@ fn parse_statement(text: Str) -> Statement {
   match (keyword, fields[..]) {
     (:classroom, [name]) => :classroom(parse_name(name))
     (:child, [name, classroom]) => :child(parse_name(name), parse_name(classroom))
+    (:family, [name, children]) => :family(parse_name(name), parse_names(children))
     (:adult, [name]) => :adult(Adult { name: parse_name(name) })
     (:adult, [name, note]) if not note.is_empty() => :adult(Adult { name: parse_name(name), note })
     (:weekly, [child, days, adults]) =>

@@ -12,6 +12,8 @@ test "blank lines and comments say nothing" {
 test "each kind of statement" {
   expect parse_line("class: Room 4") == :classroom(Name("Room 4"))
   expect parse_line("child: Mia | Room 4") == :child(Name("Mia"), Name("Room 4"))
+  expect parse_line("family: Chens | Mia, Leo")
+    == :family(Name("Chens"), [Name("Mia"), Name("Leo")])
   expect parse_line("adult: Wei") == :adult(Adult { name: Name("Wei") })
   expect parse_line("adult: Wei | father,  555")
     == :adult(Adult { name: Name("Wei"), note: "father, 555" })
@@ -53,6 +55,7 @@ test "a prohibition can't hide at the end of another statement" {
 test "each statement has its own number of fields" {
   expect parse_line("class: A | B") fails :wrong_form(:classroom)
   expect parse_line(each("child: Mia", "child: Mia | A | B")) fails :wrong_form(:child)
+  expect parse_line(each("family: Chens", "family: Chens | Mia | Leo")) fails :wrong_form(:family)
   expect parse_line(each("adult: Al |", "adult: Al | a | b")) fails :wrong_form(:adult)
   expect parse_line(each("weekly: Mia | Al", "weekly: Mia | Mon | Al | Bo")) fails :wrong_form(
     :weekly
@@ -66,6 +69,7 @@ test "names" {
     "never: Mia | {each("", "Al,", ",Al", "Al,,Bo", "??", "\u{3164}")}"
   ) fails :missing_name
   expect parse_line("only: Mia | 2027-01-12 |") fails :missing_name
+  expect parse_line("family: Chens |") fails :missing_name
   expect parse_line("never: Mia, Leo | Al") fails :comma_in_name("Mia, Leo")
   expect parse_line("adult: Al Doyle, Jr.") fails :comma_in_name("Al Doyle, Jr.")
 }
@@ -73,6 +77,7 @@ test "names" {
 test "only an exception can say nobody" {
   line = each(
     "adult: NOBODY",
+    "family: Chens | nobody",
     "never: Mia | nobody",
     "weekly: Mia | Mon | nobody",
     "only: Mia | 2027-01-12 | nobody, Al",
@@ -181,6 +186,7 @@ fn Reference.statement(edit self, line: Str) -> Statement {
   @need("|")
   match keyword[..] {
     "child" => :child(subject, @name())
+    "family" => :family(subject, @names())
     "never" => :prohibition(subject, @names())
     "adult" => {
       if @tokens.is_empty() or @tokens.any(token => ":|#".contains(token)) { fail Rejected {} }
@@ -242,9 +248,10 @@ fn expect_parsers_to_agree(line: Str) {
 }
 
 // Each ~ separates two pieces of the line.
-const samples: [Str; 8] = [
+const samples: [Str; 9] = [
   "class~:~ ~Room~ ~4",
   "child~:~ ~Mia~ ~|~ ~Room~ ~4",
+  "family~:~The~ ~Chens~|~Mia~,~Leo~ ~Chen~,~Mia",
   "adult~:~ ~Al",
   "adult~:~Al~|~uncle~,~ ~555",
   "weekly~:~Mia~|~Mon~ ~to~ ~Wed~,~Sun~,~Tuesday~|~Al~,~Bo~,~Cy~ ~Dee~,~Ed",
@@ -253,7 +260,7 @@ const samples: [Str; 8] = [
   "never~:~Mia~|~Al~,~Bo~,~Cy~ ~Dee~,~Ed",
 ]
 
-const pieces: [Str; 37] = [
+const pieces: [Str; 38] = [
   "",
   " ",
   "\t",
@@ -272,6 +279,7 @@ const pieces: [Str; 37] = [
   "NoBody",
   "class",
   "Child",
+  "Family",
   "ADULT",
   "weekly",
   "only",

@@ -69,7 +69,7 @@ test "each kind of unreadable line is explained, with its number and its text" w
   (line, message) = each(
     (
       "nevr: Sam Doyle | Rick Doyle",
-      "a line has to begin with class:, child:, adult:, weekly:, only:, never: or #",
+      "a line has to begin with class:, child:, family:, adult:, weekly:, only:, never: or #",
     ),
     ("class: A never: B", "a line can have only one colon. Have two lines run together?"),
     ("class: A # B", "a # can only begin a line. Put a comment on a line of its own"),
@@ -78,6 +78,7 @@ test "each kind of unreadable line is explained, with its number and its text" w
       "this comment holds a prohibition. Put the prohibition on its own line, or delete it if it has been lifted",
     ),
     ("never: Sam Doyle", "write this line as never: CHILD | ADULTS"),
+    ("family: Doyles", "write this line as family: FAMILY | CHILDREN"),
     ("never: Sam Doyle |", "a name is missing, or has no letter or digit"),
     ("class: A, B", "\"A, B\" has to be one name, with no comma"),
     (
@@ -266,6 +267,34 @@ test "other comments are ignored, even if they say never or hold another rule" w
 
         """,
     }
+  })
+}
+
+// The lines that follow these begin at line 4.
+const sam_and_ada = sam + "child: Ada Doyle | Room 4\n"
+
+test "a family can't list an unknown child, or have a name that's like a child's" with scenarios {
+  with_tool(() => {
+    expect_refusal(
+      sam_and_ada + """
+        family: Doyle family | Sam Doyle, Adda Doyle
+        adult: Rick Doyle
+        weekly: Ada Doyle | Tue | Rick Doyle
+        never: Doyle family | Rick Doyle
+        """,
+      line_number: 4,
+    )
+    expect_refusal(
+      """
+        class: Room 4
+        child: José García | Room 4
+        child: Ana García | Room 4
+        family: Jose Garcia | José García, Ana García
+        adult: Luz García | mother
+        weekly: Ana García | Mon to Fri | Luz García
+        """,
+      line_number: 4,
+    )
   })
 }
 

@@ -68,6 +68,7 @@ pub spec fn has_unknown_name(line: Content, lines: [Content]) -> Bool {
   match statement {
     :classroom(_) | :adult(_) => false
     :child(_, classroom) => not is_classroom(classroom.key, lines)
+    :family(_, listed) => any name in listed { not is_child(name.key, lines) }
     :weekly(child, _, named)
       | :exception(child, _, named)
       | :prohibition(child, named) => not is_child(child.key, lines)
@@ -83,6 +84,10 @@ pub spec fn is_child(key: Str, lines: [Content]) -> Bool {
   any line in lines { line is :statement(:child(name, _)) and name.key == key }
 }
 
+pub spec fn is_family(key: Str, lines: [Content]) -> Bool {
+  any line in lines { line is :statement(:family(name, _)) and name.key == key }
+}
+
 pub spec fn is_adult(key: Str, lines: [Content]) -> Bool {
   any line in lines { line is :statement(:adult(adult)) and adult.name.key == key }
 }
@@ -95,7 +100,8 @@ pub spec fn repeats_a_name(lines: [Content], index: Int) -> Bool {
 pub spec fn are_namesakes(first: Content, second: Content) -> Bool {
   match (first, second) {
     (:statement(:classroom(a)), :statement(:classroom(b))) => a.outline() == b.outline()
-    (:statement(:child(a, _)), :statement(:child(b, _))) => a.outline() == b.outline()
+    (:statement(:child(a, _) | :family(a, _)), :statement(:child(b, _) | :family(b, _))) =>
+      a.outline() == b.outline()
     (:statement(:adult(a)), :statement(:adult(b))) => a.name.outline() == b.name.outline()
     else => false
   }
@@ -124,7 +130,7 @@ pub spec fn has_confusing_name(line: Content, lines: [Content]) -> Bool {
     :weekly(child, _, named) | :exception(child, _, named) => any name in named {
       is_confusing(lines, child.key, name.key)
     }
-    :classroom(_) | :child(..) | :adult(_) | :prohibition(..) => false
+    :classroom(_) | :child(..) | :family(..) | :adult(_) | :prohibition(..) => false
   }
 }
 

@@ -12,16 +12,22 @@ import ./rules { Period }
 pub table Role | noun: Str   | keyword: Str {
   classroom    | "classroom" | "class"
   child        | "child"     | "child"
+  family       | "family"    | "family"
   adult        | "adult"     | "adult"
 }
 
+// Families and children share one set of names.
+fn Role.name_set(self) -> Role {
+  if self == :family { :child } else { self }
+}
+
 pub data Mention { role: Role, name: Name }
-pub data Declaration { name: Name, line_number: Int }
+pub data Declaration { role: Role, name: Name, line_number: Int }
 
 pub type Problem =
   | unreadable(SyntaxError)
   | unknown(Mention, alike: Declaration?)
-  | declared_again(Mention, earlier: Declaration)
+  | declared_again(earlier: Declaration)
   | overlap(date: Date, earlier_line_number: Int)
   | confusing(adult: Name, prohibited: Name)
 
@@ -30,9 +36,10 @@ pub data Mistake { line_number: Int, problem: Problem }
 pub fn Problem.message(self) -> Text {
   match self {
     :unreadable(error) => error.message()
+    :unknown(used, some(alike)) if used.role == :child and alike.role == :family => "there's no child called \"{used.name.text}\". Line {alike.line_number} has the family \"{alike.name.text}\", but a family can only list children"
     :unknown(used, some(alike)) => "there's no {used.role.noun} called \"{used.name.text}\". Did you mean \"{alike.name.text}\", on line {alike.line_number}?"
     :unknown(used, none) => "there's no {used.role.noun} called \"{used.name.text}\". Check the spelling, or add the missing {used.role.keyword}: line"
-    :declared_again(again, earlier) => "line {earlier.line_number} already has the {again.role.noun} \"{earlier.name.text}\". Remove one, or if they're different, add something to one name"
+    :declared_again(earlier) => "line {earlier.line_number} already has the {earlier.role.noun} \"{earlier.name.text}\". Remove one, or if they're different, add something to one name"
     :overlap(date, line_number) =>
       "line {line_number} is also an exception for this child on {date}. Give each date just one"
     :confusing(adult, prohibited) => "by name or note, \"{adult.text}\" could be taken for \"{prohibited.text}\", who is prohibited for this child. Prohibit both, reword the note, or give each name a word that the other lacks, as in Rick Doyle Sr and Rick Doyle Jr"
@@ -83,6 +90,7 @@ spec fn is_declared(role: Role, key: Str, lines: [Content]) -> Bool {
   match role {
     :classroom => meaning.is_classroom(key, lines)
     :child => meaning.is_child(key, lines)
+    :family => meaning.is_family(key, lines)
     :adult => meaning.is_adult(key, lines)
   }
 }
@@ -109,6 +117,7 @@ fn declared_by(line: Content) -> Mention? {
   match statement {
     :classroom(name) => Mention { role: :classroom, name }
     :child(name, _) => Mention { role: :child, name }
+    :family(name, _) => Mention { role: :family, name }
     :adult(adult) => Mention { role: :adult, name: adult.name }
     :weekly(..) | :exception(..) | :prohibition(..) => none
   }
@@ -119,13 +128,14 @@ fn used_by(line: Content) -> List<Mention> {
   match statement {
     :classroom(_) | :adult(_) => []
     :child(_, classroom) => [Mention { role: :classroom, name: classroom }]
+    :family(_, children) => children.map(name => Mention { role: :child, name })
     :weekly(child, _, adults) | :exception(child, _, adults) | :prohibition(child, adults) => {
       [Mention { role: :child, name: child }] + adults.map(name => Mention { role: :adult, name })
     }
   }
 }
 
-// The first declaration of each outline.
+// The first declaration of each outline in each set of names.
 fn by_outline(lines: [Content]) -> Map<(Role, Text), Declaration> {
   claim has_first_declarations(result, lines, lines.size)
 
@@ -134,7 +144,8 @@ fn by_outline(lines: [Content]) -> Map<(Role, Text), Declaration> {
     invariant has_first_declarations(declarations, lines, index)
 
     Mention { role, name } = declared_by(line) else continue
-    _ = declarations.get_or_insert((role, name.outline()), Declaration {
+    _ = declarations.get_or_insert((role.name_set(), name.outline()), Declaration {
+      role,
       name,
       line_number: index + 1,
     })
@@ -160,9 +171,9 @@ fn repeats(lines: [Content]) -> List<Mistake> {
     invariant every mistake in mistakes { meaning.repeats_a_name(lines, mistake.line_number - 1) }
 
     declared = declared_by(line) else continue
-    if declarations.get((declared.role, declared.name.outline())) is some(first)
+    if declarations.get((declared.role.name_set(), declared.name.outline())) is some(first)
         and first.line_number <= index {
-      mistakes.push(Mistake { line_number: index + 1, problem: :declared_again(declared, first) })
+      mistakes.push(Mistake { line_number: index + 1, problem: :declared_again(first) })
     }
   }
 
@@ -198,7 +209,7 @@ fn unknown_names(lines: [Content]) -> List<Mistake> {
 
     prove unknown.is_empty() != has_unknown_name(line, lines)
     mistakes.append(unknown.map(used => {
-      alike = declarations.get((used.role, used.name.outline()))
+      alike = declarations.get((used.role.name_set(), used.name.outline()))
       Mistake { line_number: index + 1, problem: :unknown(used, alike) }
     }))
   }

@@ -104,3 +104,22 @@ test "an undeclared adult is only reported as unknown" {
     "{line_number}: there's no adult called \"Al Jr\". Check the spelling, or add the missing adult: line",
   ]
 }
+
+test "a family lists declared children, and never a family" {
+  expect messages(["family: Chens | mia, Zoe, MIA", "family: Lis | Mia", "child: Zoe | Room 4"])
+    .is_empty()
+  expect messages(["family: Chens | Mia, Al"])
+    == ["6: there's no child called \"Al\". Check the spelling, or add the missing child: line"]
+  expect messages(["family: Chens | Mia", "family: All | Leo, chens"]) == [
+    "7: there's no child called \"chens\". Line 6 has the family \"Chens\", but a family can only list children",
+  ]
+}
+
+test "a family shares its set of names with the children, but not with adults or classrooms" {
+  advice = "Remove one, or if they're different, add something to one name"
+  expect messages(["family: Mía | Leo"]) == ["6: line 2 already has the child \"Mia\". {advice}"]
+  later = each("family: Chens | Leo", "family: Chen's | Mia", "child: CHENS | Room 4")
+  expect messages(["family: Chens | Mia", later])
+    == ["7: line 6 already has the family \"Chens\". {advice}"]
+  expect messages(["family: Al | Mia", "family: Room 4 | Mia, Leo"]).is_empty()
+}

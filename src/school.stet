@@ -157,7 +157,7 @@ fn subject_of(line: Content) -> Text? {
   :statement(statement) = line else return none
   match statement {
     :weekly(child, _, _) | :exception(child, _, _) | :prohibition(child, _) => child.key
-    :classroom(_) | :child(..) | :adult(_) => none
+    :classroom(_) | :child(..) | :family(..) | :adult(_) => none
   }
 }
 

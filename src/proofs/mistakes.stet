@@ -10,12 +10,12 @@ spec fn has_first_declarations(
     and (every key, first in declarations {
       1 <= first.line_number <= end
         and declared_by(lines[first.line_number - 1]) is some(declared)
-        and declared.role == key.0
+        and declared.role.name_set() == key.0
         and declared.name.outline() == key.1
     })
     and every index in 0..end {
       if declared_by(lines[index]) is some(declared) {
-        declarations.get((declared.role, declared.name.outline())) is some(first)
+        declarations.get((declared.role.name_set(), declared.name.outline())) is some(first)
           and first.line_number <= index + 1
       }
     }
