@@ -24,6 +24,19 @@ never: Mia Chen | Rick Doyle
 | `only: CHILD \| DATES \| ADULTS` | An exception. On these dates, only these adults may take the child, and the weekly rules don't count. Write `nobody` to allow no one. |
 | `never: CHILD \| ADULTS` | A prohibition. These adults may never take the child, whatever any other line says. |
 
+## Who may take a child
+A `weekly`, `only` or `never` line may name a family in place of the child. It then **reaches** every
+child in the family, whatever their classrooms. A child's own line reaches just that child.
+
+The first of these that applies on the date decides:
+
+1. The child's own exception.
+2. An exception for one of the child's families.
+3. All the weekly rules that reach the child, added up.
+
+Every prohibition that reaches the child then overrides it. If that leaves nobody, the child gets a
+warning, and the next step isn't tried.
+
 ## Lines
 The file is UTF-8, and may begin with a byte order mark. A line ends with LF or CR LF, whose LF the
 last may leave out. No line, not even a comment, may hold a control character other than a tab, a

@@ -4,14 +4,15 @@ import unicode
 import ./names { Name }
 import ./rules { Adult, Period, Weekday }
 
+// A rule's subject is a child or a family.
 pub type Statement =
   | classroom(Name)
   | child(name: Name, classroom: Name)
   | family(name: Name, children: List<Name>)
   | adult(Adult)
-  | weekly(child: Name, days: List<Weekday>, adults: List<Name>)
-  | exception(child: Name, periods: List<Period>, adults: List<Name>)
-  | prohibition(child: Name, adults: List<Name>)
+  | weekly(subject: Name, days: List<Weekday>, adults: List<Name>)
+  | exception(subject: Name, periods: List<Period>, adults: List<Name>)
+  | prohibition(subject: Name, adults: List<Name>)
 
 pub table Keyword | word: Str | form: Str {
   classroom       | "class"   | "CLASSROOM"
@@ -141,11 +142,11 @@ fn parse_statement(text: Str) -> Statement {
     (:family, [name, children]) => :family(parse_name(name), parse_names(children))
     (:adult, [name]) => :adult(Adult { name: parse_name(name) })
     (:adult, [name, note]) if not note.is_empty() => :adult(Adult { name: parse_name(name), note })
-    (:weekly, [child, days, adults]) =>
-      :weekly(parse_name(child), parse_days(days), parse_names(adults))
-    (:exception, [child, dates, adults]) =>
-      :exception(parse_name(child), parse_dates(dates), parse_names_or_nobody(adults))
-    (:prohibition, [child, adults]) => :prohibition(parse_name(child), parse_names(adults))
+    (:weekly, [subject, days, adults]) =>
+      :weekly(parse_name(subject), parse_days(days), parse_names(adults))
+    (:exception, [subject, dates, adults]) =>
+      :exception(parse_name(subject), parse_dates(dates), parse_names_or_nobody(adults))
+    (:prohibition, [subject, adults]) => :prohibition(parse_name(subject), parse_names(adults))
     else => fail SyntaxError.wrong_form(keyword)
   }
 }

@@ -54,7 +54,7 @@ test "each mistake is pointed to, and no sheets are printed" with scenarios {
     expect run_command("bad.txt 2027-01-12") == CommandResult {
       exit_code: 1,
       stderr: """
-        bad.txt:22: there's no child called "Mia Chan". Check the spelling, or add the missing child: line
+        bad.txt:22: there's no child or family called "Mia Chan". Check the spelling, or add the missing child: or family: line
         bad.txt:22: there's no adult called "Rik Doyle". Check the spelling, or add the missing adult: line
             never: Mia Chan | Rik Doyle
         bad.txt:23: there's a hidden control character here. Type the line again
@@ -295,6 +295,98 @@ test "a family can't list an unknown child, or have a name that's like a child's
         """,
       line_number: 4,
     )
+  })
+}
+
+test "a family's rules reach its children in every classroom, in the file's order" with scenarios {
+  file = """
+    class: Room 4
+    class: Kindergarten
+    child: Sam Doyle | Room 4
+    child: Ada Doyle | Kindergarten
+    child: Mia Chen | Room 4
+    adult: Ana Doyle | mother
+    adult: Rick Doyle
+    adult: Pat Quinn | sitter
+    weekly: Ada Doyle | Tue | Pat Quinn, Rick Doyle
+    weekly: doyle  FAMILY | Mon to Fri | Ana Doyle
+    weekly: Sam Doyle | Tue | Pat Quinn, Ana Doyle
+    weekly: Mia Chen | Tue | Rick Doyle
+    never: Doyle family | Rick Doyle
+    family: Doyle family | Sam Doyle, Ada Doyle, Sam Doyle
+    """
+
+  with_tool(() => {
+    write_file("good.txt", file)
+    expect run_command("good.txt 2027-01-12") == CommandResult {
+      stdout: """
+        PICKUP SHEET: Room 4
+        Tuesday 12 January 2027                                      Page 1 of 1
+        ========================================================================
+        Mia Chen
+           May go with    Rick Doyle
+        ------------------------------------------------------------------------
+        Sam Doyle
+        !! NEVER WITH     Rick Doyle
+           May go with    Ana Doyle - mother
+           May go with    Pat Quinn - sitter
+        ------------------------------------------------------------------------
+        \u{c}PICKUP SHEET: Kindergarten
+        Tuesday 12 January 2027                                      Page 1 of 1
+        ========================================================================
+        Ada Doyle
+        !! NEVER WITH     Rick Doyle
+           May go with    Pat Quinn - sitter
+           May go with    Ana Doyle - mother
+        ------------------------------------------------------------------------
+
+        """,
+    }
+  })
+}
+
+test "a child's own exception overrides the family's, which overrides the weekly rules"
+    with scenarios {
+  file = """
+    class: Room 4
+    child: Mia Chen | Room 4
+    child: Leo Chen | Room 4
+    child: Eve Chen | Room 4
+    family: Chens | Mia Chen, Leo Chen, Eve Chen
+    adult: Wei Chen | father
+    adult: Grace Chen | grandmother
+    adult: Pat Quinn | sitter
+    weekly: Chens | Mon to Fri | Wei Chen
+    weekly: Leo Chen | Wed | Pat Quinn
+    only: Mia Chen | 2027-01-13 | Pat Quinn
+    only: Chens | 2027-01-11 to 2027-01-15 | Grace Chen
+    only: Leo Chen | 2027-01-12 | Pat Quinn
+    only: Eve Chen | 2027-01-13 | nobody
+    """
+
+  with_tool(() => {
+    write_file("good.txt", file)
+    expect run_command("good.txt 2027-01-13") == CommandResult {
+      stdout: """
+        PICKUP SHEET: Room 4
+        Wednesday 13 January 2027                                    Page 1 of 1
+        ========================================================================
+        Eve Chen
+           Change today   The usual weekly pickup does not apply.
+        !! WARNING        NOBODY may take this child today. Call the office.
+        ------------------------------------------------------------------------
+        Leo Chen
+           Change today   The usual weekly pickup does not apply.
+           May go with    Grace Chen - grandmother
+        ------------------------------------------------------------------------
+        Mia Chen
+           Change today   The usual weekly pickup does not apply.
+           May go with    Pat Quinn - sitter
+        ------------------------------------------------------------------------
+
+        """,
+      stderr: "pickup: warning: nobody may take Eve Chen (Room 4)\n",
+    }
   })
 }
 

@@ -2,43 +2,73 @@
 // They share only `Name.outline` and `names.words_of` with the code that they judge, so that a slip
 // elsewhere can't change both.
 //
-// A child or an adult is given by the key of their name.
+// A child, a family or an adult is given by the key of their name.
 import time { Date }
 import ./grammar { Content }
 import ./names { Name, words_of }
 import ./rules { Adult, Period }
 
-// Prohibitions override everything, and an exception replaces the weekly rules on its own dates.
+// Prohibitions override everything. On its own dates, a child's own exception replaces a family's,
+// and either replaces the weekly rules.
 pub spec fn allows(lines: [Content], child: Str, adult: Str, date: Date) -> Bool {
   if prohibits(lines, child, adult) {
     false
-  } else if has_exception(lines, child, date) {
-    exception_names(lines, child, adult, date)
+  } else if has_exception(lines, child, :own, date) {
+    exception_names(lines, child, :own, adult, date)
+  } else if has_exception(lines, child, :family, date) {
+    exception_names(lines, child, :family, adult, date)
   } else {
     weekly_rule_names(lines, child, adult, date)
+  }
+}
+
+// A rule is either the child's own, or for one of their families.
+pub type Scope = own | family
+
+// `subject` is the name that the rule begins with.
+pub spec fn reaches(lines: [Content], subject: Str, child: Str) -> Bool {
+  reaches_as(lines, subject, child, :own) or reaches_as(lines, subject, child, :family)
+}
+
+pub spec fn reaches_as(lines: [Content], subject: Str, child: Str, scope: Scope) -> Bool {
+  match scope {
+    :own => subject == child and not is_family(subject, lines)
+    :family => is_in_family(lines, child, subject)
+  }
+}
+
+pub spec fn is_in_family(lines: [Content], child: Str, family: Str) -> Bool {
+  is_child(child, lines) and any line in lines {
+    line is :statement(:family(name, listed)) and name.key == family and has_name(listed, child)
   }
 }
 
 pub spec fn prohibits(lines: [Content], child: Str, adult: Str) -> Bool {
   any line in lines {
     line is :statement(:prohibition(subject, named))
-      and subject.key == child
+      and reaches(lines, subject.key, child)
       and has_name(named, adult)
   }
 }
 
-pub spec fn has_exception(lines: [Content], child: Str, date: Date) -> Bool {
+pub spec fn has_exception(lines: [Content], child: Str, scope: Scope, date: Date) -> Bool {
   any line in lines {
     line is :statement(:exception(subject, periods, _))
-      and subject.key == child
+      and reaches_as(lines, subject.key, child, scope)
       and has_date(periods, date)
   }
 }
 
-pub spec fn exception_names(lines: [Content], child: Str, adult: Str, date: Date) -> Bool {
+pub spec fn exception_names(
+  lines: [Content],
+  child: Str,
+  scope: Scope,
+  adult: Str,
+  date: Date,
+) -> Bool {
   any line in lines {
     line is :statement(:exception(subject, periods, named))
-      and subject.key == child
+      and reaches_as(lines, subject.key, child, scope)
       and has_date(periods, date)
       and has_name(named, adult)
   }
@@ -47,7 +77,7 @@ pub spec fn exception_names(lines: [Content], child: Str, adult: Str, date: Date
 pub spec fn weekly_rule_names(lines: [Content], child: Str, adult: Str, date: Date) -> Bool {
   any line in lines {
     line is :statement(:weekly(subject, days, named))
-      and subject.key == child
+      and reaches(lines, subject.key, child)
       and days.has(date.weekday())
       and has_name(named, adult)
   }
@@ -69,9 +99,10 @@ pub spec fn has_unknown_name(line: Content, lines: [Content]) -> Bool {
     :classroom(_) | :adult(_) => false
     :child(_, classroom) => not is_classroom(classroom.key, lines)
     :family(_, listed) => any name in listed { not is_child(name.key, lines) }
-    :weekly(child, _, named)
-      | :exception(child, _, named)
-      | :prohibition(child, named) => not is_child(child.key, lines)
+    :weekly(subject, _, named)
+      | :exception(subject, _, named)
+      | :prohibition(subject, named) => not (is_child(subject.key, lines)
+          or is_family(subject.key, lines))
         or any name in named { not is_adult(name.key, lines) }
   }
 }

@@ -9,16 +9,17 @@ import ./meaning { has_unknown_name }
 import ./names { Name }
 import ./rules { Period }
 
-pub table Role | noun: Str   | keyword: Str {
-  classroom    | "classroom" | "class"
-  child        | "child"     | "child"
-  family       | "family"    | "family"
-  adult        | "adult"     | "adult"
+pub table Role    | noun: Str         | keyword: Str {
+  classroom       | "classroom"       | "class"
+  child           | "child"           | "child"
+  family          | "family"          | "family"
+  child_or_family | "child or family" | "child: or family"
+  adult           | "adult"           | "adult"
 }
 
 // Families and children share one set of names.
 fn Role.name_set(self) -> Role {
-  if self == :family { :child } else { self }
+  if self is :child | :family { :child_or_family } else { self }
 }
 
 pub data Mention { role: Role, name: Name }
@@ -91,6 +92,7 @@ spec fn is_declared(role: Role, key: Str, lines: [Content]) -> Bool {
     :classroom => meaning.is_classroom(key, lines)
     :child => meaning.is_child(key, lines)
     :family => meaning.is_family(key, lines)
+    :child_or_family => meaning.is_child(key, lines) or meaning.is_family(key, lines)
     :adult => meaning.is_adult(key, lines)
   }
 }
@@ -129,8 +131,11 @@ fn used_by(line: Content) -> List<Mention> {
     :classroom(_) | :adult(_) => []
     :child(_, classroom) => [Mention { role: :classroom, name: classroom }]
     :family(_, children) => children.map(name => Mention { role: :child, name })
-    :weekly(child, _, adults) | :exception(child, _, adults) | :prohibition(child, adults) => {
-      [Mention { role: :child, name: child }] + adults.map(name => Mention { role: :adult, name })
+    :weekly(subject, _, adults)
+        | :exception(subject, _, adults)
+        | :prohibition(subject, adults) => {
+      [Mention { role: :child_or_family, name: subject }]
+        + adults.map(name => Mention { role: :adult, name })
     }
   }
 }
@@ -201,10 +206,10 @@ fn unknown_names(lines: [Content]) -> List<Mistake> {
       1 <= mistake.line_number <= index and has_unknown_name(lines[mistake.line_number - 1], lines)
     }
 
-    unknown = used_by(line).filter(used => not known.has((used.role, used.name.key)))
+    unknown = used_by(line).filter(used => not is_known(used, known))
     proof used_names_are_complete(line, lines)
     prove every used in used_by(line) {
-      known.has((used.role, used.name.key)) == is_declared(used.role, used.name.key, lines)
+      is_known(used, known) == is_declared(used.role, used.name.key, lines)
     }
 
     prove unknown.is_empty() != has_unknown_name(line, lines)
@@ -215,6 +220,14 @@ fn unknown_names(lines: [Content]) -> List<Mistake> {
   }
 
   mistakes
+}
+
+fn is_known(used: Mention, known: Set<(Role, Text)>) -> Bool {
+  if used.role == :child_or_family {
+    known.has((:child, used.name.key)) or known.has((:family, used.name.key))
+  } else {
+    known.has((used.role, used.name.key))
+  }
 }
 
 fn known_names(lines: [Content]) -> Set<(Role, Text)> {

@@ -20,7 +20,7 @@ test "a name may be used before it's declared, and in another case" {
 test "a child may share a name with an adult, but can't stand in for one" {
   expect messages(["adult: Leo", "never: Leo | Leo"]).is_empty()
   expect messages(["never: Al | Mia"]) == [
-    "6: there's no child called \"Al\". Check the spelling, or add the missing child: line",
+    "6: there's no child or family called \"Al\". Check the spelling, or add the missing child: or family: line",
     "6: there's no adult called \"Mia\". Check the spelling, or add the missing adult: line",
   ]
 }
@@ -29,8 +29,9 @@ test "every kind of rule has to name known people" {
   rule = each("weekly: Mia | Mon", "only: Mia | 1999-01-01", "never: Mia")
   expect messages(["{rule} | Al, Bo"])
     == ["6: there's no adult called \"Bo\". Check the spelling, or add the missing adult: line"]
-  expect messages(["{rule.replace("Mia", "Mya")} | Al"])
-    == ["6: there's no child called \"Mya\". Check the spelling, or add the missing child: line"]
+  expect messages(["{rule.replace("Mia", "Mya")} | Al"]) == [
+    "6: there's no child or family called \"Mya\". Check the spelling, or add the missing child: or family: line",
+  ]
 }
 
 test "an unknown classroom doesn't make its child unknown" {
@@ -122,4 +123,13 @@ test "a family shares its set of names with the children, but not with adults or
   expect messages(["family: Chens | Mia", later])
     == ["7: line 6 already has the family \"Chens\". {advice}"]
   expect messages(["family: Al | Mia", "family: Room 4 | Mia, Leo"]).is_empty()
+}
+
+test "a rule may name a family in place of a child, but not in place of an adult" {
+  rule = each("weekly: Chens | Mon", "only: Chens | 1999-01-01", "never: Chens")
+  expect messages(["{rule} | Al", "family: CHENS | Mia"]).is_empty()
+  expect messages(["{rule} | Al", "family: Chen's | Mia"])
+    == ["6: there's no child or family called \"Chens\". Did you mean \"Chen's\", on line 7?"]
+  expect messages(["{rule} | Chens", "family: Chens | Mia"])
+    == ["6: there's no adult called \"Chens\". Check the spelling, or add the missing adult: line"]
 }

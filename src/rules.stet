@@ -18,11 +18,13 @@ pub data Period { first: Date, last: Date }
 pub data WeeklyRule { days: List<Weekday>, adults: List<Adult> }
 pub data Exception { periods: List<Period>, adults: List<Adult> }
 
+// The weekly rules and the prohibited adults are the child's and their families' together.
 pub data Child {
   name: Name,
   classroom: Name,
   weekly_rules: List<WeeklyRule> = [],
-  exceptions: List<Exception> = [],
+  own_exceptions: List<Exception> = [],
+  family_exceptions: List<Exception> = [],
   prohibited: List<Adult> = [],
 }
 
@@ -33,9 +35,15 @@ pub fn Exception.covers(self, date: Date) -> Bool {
 }
 
 pub fn Child.has_exception(self, date: Date) -> Bool {
-  claim result == any exception in @exceptions { is_dated(exception, date) }
+  claim result == (any_is_dated(@own_exceptions, date) or any_is_dated(@family_exceptions, date))
 
-  @exceptions.any(exception => exception.covers(date))
+  any_covers(@own_exceptions, date) or any_covers(@family_exceptions, date)
+}
+
+fn any_covers(exceptions: [Exception], date: Date) -> Bool {
+  claim result == any_is_dated(exceptions, date)
+
+  exceptions.any(exception => exception.covers(date))
 }
 
 // Lists each adult once, in the order that the rules name them.
@@ -47,8 +55,10 @@ pub fn Child.allowed(self, date: Date) -> List<Adult> {
 
   claim every adult: Adult { result.has(adult) == may_take(adult, self, date) }
 
-  named = if @has_exception(date) {
-    @named_by_exceptions(date)
+  named = if any_covers(@own_exceptions, date) {
+    named_by(@own_exceptions, date)
+  } else if any_covers(@family_exceptions, date) {
+    named_by(@family_exceptions, date)
   } else {
     @named_weekly(date.weekday())
   }
@@ -66,13 +76,10 @@ pub fn without_repeats(adults: [Adult]) -> List<Adult> {
   Set.of(adults).keys()
 }
 
-fn Child.named_by_exceptions(self, date: Date) -> List<Adult> {
-  claim every adult: Adult {
-    result.has(adult)
-      == any exception in @exceptions { is_dated(exception, date) and exception.adults.has(adult) }
-  }
+fn named_by(exceptions: [Exception], date: Date) -> List<Adult> {
+  claim every adult: Adult { result.has(adult) == any_names(exceptions, adult, date) }
 
-  @exceptions.filter(exception => exception.covers(date)).flat_map(exception => exception.adults)
+  exceptions.filter(exception => exception.covers(date)).flat_map(exception => exception.adults)
 }
 
 fn Child.named_weekly(self, day: Weekday) -> List<Adult> {
@@ -83,15 +90,25 @@ fn Child.named_weekly(self, day: Weekday) -> List<Adult> {
   @weekly_rules.filter(rule => rule.days.has(day)).flat_map(rule => rule.adults)
 }
 
-// The order of precedence, as SPEC.md gives it.
+// The order of precedence, as GRAMMAR.md gives it.
 pub spec fn may_take(adult: Adult, child: Child, date: Date) -> Bool {
   if any barred in child.prohibited { barred.name.key == adult.name.key } {
     false
-  } else if any exception in child.exceptions { is_dated(exception, date) } {
-    any exception in child.exceptions { is_dated(exception, date) and exception.adults.has(adult) }
+  } else if any_is_dated(child.own_exceptions, date) {
+    any_names(child.own_exceptions, adult, date)
+  } else if any_is_dated(child.family_exceptions, date) {
+    any_names(child.family_exceptions, adult, date)
   } else {
     any rule in child.weekly_rules { rule.days.has(date.weekday()) and rule.adults.has(adult) }
   }
+}
+
+pub spec fn any_is_dated(exceptions: [Exception], date: Date) -> Bool {
+  any exception in exceptions { is_dated(exception, date) }
+}
+
+pub spec fn any_names(exceptions: [Exception], adult: Adult, date: Date) -> Bool {
+  any exception in exceptions { is_dated(exception, date) and exception.adults.has(adult) }
 }
 
 pub spec fn is_dated(exception: Exception, date: Date) -> Bool {

@@ -24,13 +24,13 @@ test "weekly rules add up, and list an adult once" {
 }
 
 test "an exception replaces the weekly rules from its first date to its last" {
-  child = Child { ..mia(), exceptions: [exception_for("2026-12-31", "2027-01-05", ["Tom"])] }
+  child = Child { ..mia(), own_exceptions: [exception_for("2026-12-31", "2027-01-05", ["Tom"])] }
   expect child.allowed(day(each("2026-12-31", "2027-01-02", "2027-01-05"))) == adults(["Tom"])
   expect child.allowed(day(each("2026-12-30", "2027-01-06", "2028-01-05"))) == adults(["Wei"])
 }
 
 test "an exception can allow nobody" {
-  child = Child { ..mia(), exceptions: [exception_for("2027-01-12", "2027-01-12", [])] }
+  child = Child { ..mia(), own_exceptions: [exception_for("2027-01-12", "2027-01-12", [])] }
   expect child.allowed(day("2027-01-12")).is_empty()
 }
 
@@ -41,6 +41,20 @@ test "a prohibition overrides a weekly rule" {
 
 test "the weekly rules don't come back when an exception's only adult is prohibited" {
   exceptions: List<Exception> = [exception_for("0000-01-01", "9999-12-31", ["Tom"])]
-  child = Child { ..mia(), exceptions, prohibited: adults(["Tom"]) }
+  child = Child { ..mia(), own_exceptions: exceptions, prohibited: adults(["Tom"]) }
   expect child.allowed(day(each("0000-01-01", "2027-01-12", "9999-12-31"))).is_empty()
+}
+
+test "a child's own exception may fall inside a family's, which doesn't come back either" {
+  child = Child {
+    ..mia(),
+    own_exceptions: [exception_for("2027-01-13", "2027-01-13", ["Pat"])],
+    family_exceptions: [exception_for("2027-01-11", "2027-01-15", ["Tom"])],
+  }
+
+  expect child.allowed(day("2027-01-13")) == adults(["Pat"])
+  expect child.allowed(day(each("2027-01-11", "2027-01-15"))) == adults(["Tom"])
+  expect child.allowed(day("2027-01-18")) == adults(["Wei"])
+  expect Child { ..child, prohibited: adults(["Pat"]) }.allowed(day("2027-01-13")).is_empty()
+  expect Child { ..child, prohibited: adults(["Tom"]) }.allowed(day("2027-01-11")).is_empty()
 }

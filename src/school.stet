@@ -2,8 +2,9 @@
 part proofs/school
 
 import time { Date }
+import ./families { Families }
 import ./grammar { Content }
-import ./meaning { has_adult, has_name }
+import ./meaning { Scope, has_adult, has_name }
 import ./mistakes { Mistake }
 import ./names { Name }
 import ./rules { Adult, Child, Exception, WeeklyRule }
@@ -75,20 +76,10 @@ pub fn build(lines: [Content]) -> School {
   proof names_are_distinct(lines)
 
   adults = Directory(lines.filter_map(grammar.adult_of))
-  rules_by_child = lines.group_by(line => subject_of(line))
+  rules_by_child = Families(lines).rules_by_child(lines)
   children = lines.filter_map(child_of).map(child => {
-    own_lines = rules_by_child.get(child.name.key) else []
-    prove every line in lines {
-      if subject_of(line) == child.name.key { own_lines.has(line) }
-    }
-
-    complete = with_rules(child, own_lines, adults)
-    prove has_prohibitions(complete, lines)
-    prove every line in own_lines { lines.has(line) and subject_of(line) == child.name.key }
-    proof other_lines_are_irrelevant(complete, own_lines, lines)
-    prove has_rules_of(complete, lines)
-    prove has_declared_adults(complete, lines)
-    complete
+    indexes = rules_by_child.get(child.name.key) else []
+    with_rules(child, indexes.map(index => lines[index]), adults)
   })
 
   classrooms = lines.filter_map(classroom_of)
@@ -98,7 +89,8 @@ pub fn build(lines: [Content]) -> School {
 
 pub spec fn has_prohibitions(child: Child, lines: [Content]) -> Bool {
   every line in lines {
-    if line is :statement(:prohibition(subject, barred)) and subject.key == child.name.key {
+    if line is :statement(:prohibition(subject, barred))
+        and meaning.reaches(lines, subject.key, child.name.key) {
       every name in barred {
         any adult in child.prohibited { adult.name.key == name.key }
       }
@@ -106,11 +98,14 @@ pub spec fn has_prohibitions(child: Child, lines: [Content]) -> Bool {
   }
 }
 
-// On every date, the child's rules name the same adults as the lines about that child do.
+// On every date, the child's rules name the same adults as the lines that reach that child do.
 pub spec fn has_rules_of(child: Child, lines: [Content]) -> Bool {
-  has_weekly_rules_of(child, lines) and has_exceptions_of(child, lines) and every key: Text {
-    has_adult(child.prohibited, key) == meaning.prohibits(lines, child.name.key, key)
-  }
+  has_weekly_rules_of(child, lines)
+    and are_exceptions_of(child.own_exceptions, child.name.key, :own, lines)
+    and are_exceptions_of(child.family_exceptions, child.name.key, :family, lines)
+    and every key: Text {
+      has_adult(child.prohibited, key) == meaning.prohibits(lines, child.name.key, key)
+    }
 }
 
 spec fn has_weekly_rules_of(child: Child, lines: [Content]) -> Bool {
@@ -124,15 +119,19 @@ spec fn has_weekly_rules_of(child: Child, lines: [Content]) -> Bool {
   }
 }
 
-spec fn has_exceptions_of(child: Child, lines: [Content]) -> Bool {
+spec fn are_exceptions_of(
+  exceptions: [Exception],
+  child: Str,
+  scope: Scope,
+  lines: [Content],
+) -> Bool {
   every date: Date {
-    meaning.has_exception(lines, child.name.key, date)
-        == (any exception in child.exceptions { meaning.has_date(exception.periods, date) })
+    meaning.has_exception(lines, child, scope, date)
+        == (any exception in exceptions { meaning.has_date(exception.periods, date) })
       and every key: Text {
-        meaning.exception_names(lines, child.name.key, key, date)
-          == any exception in child.exceptions {
-            meaning.has_date(exception.periods, date) and has_adult(exception.adults, key)
-          }
+        meaning.exception_names(lines, child, scope, key, date) == any exception in exceptions {
+          meaning.has_date(exception.periods, date) and has_adult(exception.adults, key)
+        }
       }
   }
 }
@@ -141,7 +140,8 @@ spec fn has_exceptions_of(child: Child, lines: [Content]) -> Bool {
 pub spec fn has_declared_adults(child: Child, lines: [Content]) -> Bool {
   meaning.declares_all(lines, child.prohibited)
     and (every rule in child.weekly_rules { meaning.declares_all(lines, rule.adults) })
-    and every exception in child.exceptions { meaning.declares_all(lines, exception.adults) }
+    and (every exception in child.own_exceptions { meaning.declares_all(lines, exception.adults) })
+    and every exception in child.family_exceptions { meaning.declares_all(lines, exception.adults) }
 }
 
 fn classroom_of(line: Content) -> Name? {
@@ -152,36 +152,54 @@ fn child_of(line: Content) -> Child? {
   if line is :statement(:child(name, classroom)) { Child { name, classroom } } else { none }
 }
 
-// The key of the child whom a rule is about.
-fn subject_of(line: Content) -> Text? {
-  :statement(statement) = line else return none
-  match statement {
-    :weekly(child, _, _) | :exception(child, _, _) | :prohibition(child, _) => child.key
-    :classroom(_) | :child(..) | :family(..) | :adult(_) => none
-  }
-}
-
-fn with_rules(child: Child, own_lines: [Content], adults: Directory) -> Child {
-  proved require every line in own_lines { subject_of(line) == child.name.key }
+// `reaching` has the rules that reach the child, so one that names anyone else is a family's.
+fn with_rules(child: Child, reaching: [Content], adults: Directory) -> Child {
   claim result.name == child.name and result.classroom == child.classroom
-  claim has_prohibitions(result, own_lines)
-  claim has_rules_of(result, own_lines)
+  claim every lines: [Content] {
+    if are_rules_for(reaching, child.name.key, lines) {
+      has_prohibitions(result, lines) and has_rules_of(result, lines)
+    }
+  }
+
   claim adults.has_all(result.prohibited)
   claim every rule in result.weekly_rules { adults.has_all(rule.adults) }
-  claim every exception in result.exceptions { adults.has_all(exception.adults) }
+  claim every exception in result.own_exceptions { adults.has_all(exception.adults) }
+  claim every exception in result.family_exceptions { adults.has_all(exception.adults) }
 
-  weekly_rules = own_lines.filter_map(line => {
+  weekly_rules = reaching.filter_map(line => {
     :statement(:weekly(_, days, named)) = line else return none
     WeeklyRule { days, adults: adults.look_up(named) }
   })
 
-  exceptions = own_lines.filter_map(line => {
-    :statement(:exception(_, periods, named)) = line else return none
+  Child {
+    ..child,
+    weekly_rules,
+    own_exceptions: exceptions_in(reaching, child.name, adults, are_own: true),
+    family_exceptions: exceptions_in(reaching, child.name, adults, are_own: false),
+    prohibited: adults.look_up(reaching.flat_map(line => barred_by(line))),
+  }
+}
+
+spec fn are_rules_for(reaching: [Content], child: Str, lines: [Content]) -> Bool {
+  not meaning.is_family(child, lines) and every line: Content {
+    reaching.has(line)
+      == (lines.has(line)
+        and families.subject_of(line) is some(subject)
+        and meaning.reaches(lines, subject.key, child))
+  }
+}
+
+fn exceptions_in(
+  reaching: [Content],
+  child: Name,
+  adults: Directory,
+  are_own: Bool,
+) -> List<Exception> {
+  reaching.filter_map(line => {
+    :statement(:exception(subject, periods, named)) = line else return none
+    if (subject.key == child.key) != are_own { return none }
     Exception { periods, adults: adults.look_up(named) }
   })
-
-  barred = own_lines.flat_map(line => barred_by(line))
-  Child { ..child, weekly_rules, exceptions, prohibited: adults.look_up(barred) }
 }
 
 fn barred_by(line: Content) -> List<Name> {

@@ -31,7 +31,9 @@ test "each child gets their own rules, with the adults as they were declared" {
       Child {
         name: Name("Leo"),
         classroom,
-        exceptions: [Exception { periods: [Period { first: date, last: date }], adults: [rick] }],
+        own_exceptions: [
+          Exception { periods: [Period { first: date, last: date }], adults: [rick] },
+        ],
       },
       Child { name: Name("Zoe"), classroom },
     ],

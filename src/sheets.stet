@@ -3,7 +3,7 @@ part proofs/sheets
 
 import time { Date }
 import ./grammar { Content }
-import ./meaning { has_adult }
+import ./meaning { has_adult, has_name }
 import ./mistakes
 import ./names { Name }
 import ./rules { Adult, Child }
@@ -30,6 +30,13 @@ pub fn prepare(lines: [Content], date: Date) -> List<Sheet> {
   claim if succeeds {
     every sheet in result {
       every entry in sheet.entries { respects_prohibitions(entry, lines) }
+    }
+  }
+
+  // Nor one who's prohibited for any family that lists the child.
+  claim if succeeds {
+    every sheet in result {
+      every entry in sheet.entries { respects_family_prohibitions(entry, lines) }
     }
   }
 
@@ -104,6 +111,18 @@ pub spec fn respects_prohibitions(entry: Entry, lines: [Content]) -> Bool {
   }
 }
 
+spec fn respects_family_prohibitions(entry: Entry, lines: [Content]) -> Bool {
+  every declaration in lines {
+    if declaration is :statement(:family(family, listed)) and has_name(listed, entry.child.key) {
+      every line in lines {
+        if line is :statement(:prohibition(subject, barred)) and subject.key == family.key {
+          every adult in entry.allowed { not has_name(barred, adult.name.key) }
+        }
+      }
+    }
+  }
+}
+
 spec fn keeps_prohibited_names_out(entry: Entry) -> Bool {
   every barred in entry.prohibited {
     every adult in entry.allowed {
@@ -116,7 +135,9 @@ spec fn keeps_prohibited_names_out(entry: Entry) -> Bool {
 
 pub spec fn follows_file(entry: Entry, lines: [Content], date: Date) -> Bool {
   child = entry.child.key
-  entry.has_exception == meaning.has_exception(lines, child, date)
+  entry.has_exception
+      == (meaning.has_exception(lines, child, :own, date)
+        or meaning.has_exception(lines, child, :family, date))
     and meaning.declares_all(lines, entry.allowed)
     and meaning.declares_all(lines, entry.prohibited)
     and every adult: Text {
@@ -171,7 +192,8 @@ fn sheet_for(classroom: Name, children: [Child], date: Date) -> Sheet {
 spec fn describes(entry: Entry, child: Child, date: Date) -> Bool {
   entry.child == child.name
     and entry.has_exception
-      == (any exception in child.exceptions { rules.is_dated(exception, date) })
+      == (rules.any_is_dated(child.own_exceptions, date)
+        or rules.any_is_dated(child.family_exceptions, date))
     and every adult: Adult {
       entry.allowed.has(adult) == rules.may_take(adult, child, date)
         and entry.prohibited.has(adult) == child.prohibited.has(adult)

@@ -8,7 +8,6 @@ proof fn entry_follows_file(entry: Entry, child: Child, lines: [Content], date: 
 
   claim follows_file(entry, lines, date)
 
-  prove entry.has_exception == meaning.has_exception(lines, child.name.key, date)
   prove every key: Text {
     has_adult(entry.allowed, key) == meaning.allows(lines, child.name.key, key, date)
   } by {
@@ -31,8 +30,12 @@ proof fn allowed_by_name(allowed: [Adult], child: Child, key: Str, date: Date) {
   claim has_adult(allowed, key)
     == if has_adult(child.prohibited, key) {
       false
-    } else if any exception in child.exceptions { rules.is_dated(exception, date) } {
-      any exception in child.exceptions {
+    } else if rules.any_is_dated(child.own_exceptions, date) {
+      any exception in child.own_exceptions {
+        meaning.has_date(exception.periods, date) and has_adult(exception.adults, key)
+      }
+    } else if rules.any_is_dated(child.family_exceptions, date) {
+      any exception in child.family_exceptions {
         meaning.has_date(exception.periods, date) and has_adult(exception.adults, key)
       }
     } else {
@@ -41,7 +44,11 @@ proof fn allowed_by_name(allowed: [Adult], child: Child, key: Str, date: Date) {
       }
     }
 
-  prove every exception in child.exceptions {
+  prove every exception in child.own_exceptions {
+    every adult in exception.adults { allowed.has(adult) == rules.may_take(adult, child, date) }
+  }
+
+  prove every exception in child.family_exceptions {
     every adult in exception.adults { allowed.has(adult) == rules.may_take(adult, child, date) }
   }
 }
