@@ -89,7 +89,8 @@ children and families, and one for adults. So a child or a family may share a na
    - A Latin, Greek or Cyrillic letter counts as one in the others that's printed alike, such as
      P, Rho and Er. So do the Arabic, Persian and Urdu forms of yeh, kaf and heh. `look_alike` in
      [src/names.stet](src/names.stet) lists them all.
-3. No two `only` lines for one child may share a date.
+3. No two of a child's own `only` lines may share a date. Nor may two families' `only` lines that
+   reach the same child, or two for one family, even if the child has their own on that date.
 4. No `weekly` or `only` line may name an adult who isn't prohibited for that child, but could be
    taken for one who is. That means either of these:
    - Every word of the prohibited adult's name is somewhere in this adult's name or note, taken

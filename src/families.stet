@@ -24,6 +24,8 @@ fn child_declared_by(line: Content) -> Name? {
   if line is :statement(:child(name, _)) { name } else { none }
 }
 
+pub fn Families.has(self, name: Name) -> Bool { @members.has(name.key) }
+
 // Lists each child once. `subject` is the name that a rule begins with.
 pub fn Families.reached_by(self, subject: Name) -> List<Name> {
   claim every lines: [Content] {

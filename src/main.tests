@@ -390,6 +390,24 @@ test "a child's own exception overrides the family's, which overrides the weekly
   })
 }
 
+test "two families' exceptions can't share a date, even if the child has their own" with scenarios {
+  with_tool(
+    () => expect_refusal(
+      sam_and_ada + """
+        child: Tom Reed | Room 4
+        family: Ana's house | Sam Doyle, Ada Doyle
+        family: Ben's house | Tom Reed, Sam Doyle
+        adult: Ana Doyle | mother
+        adult: Ben Reed | father
+        only: Ana's house | 2027-02-01 to 2027-02-05 | Ana Doyle
+        only: Ben's house | 2027-02-05 | Ben Reed
+        only: Sam Doyle | 2027-02-05 | Ben Reed
+        """,
+      line_number: 10,
+    )
+  )
+}
+
 test "an empty file isn't taken for an empty school" with scenarios {
   with_tool(() => {
     write_file("empty.txt", each("", "# Nothing yet\n"))

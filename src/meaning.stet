@@ -139,14 +139,18 @@ pub spec fn are_namesakes(first: Content, second: Content) -> Bool {
 }
 
 pub spec fn repeats_a_date(lines: [Content], index: Int) -> Bool {
-  0 <= index < lines.size and any earlier in 0..index { clash(lines[earlier], lines[index]) }
+  0 <= index < lines.size and any child: Text {
+    any earlier in 0..index { clash(lines, child, lines[earlier], lines[index]) }
+  }
 }
 
-pub spec fn clash(first: Content, second: Content) -> Bool {
-  first is :statement(:exception(child, these, _))
+// Both are the child's own exceptions, or both are for families that the child is in.
+pub spec fn clash(lines: [Content], child: Str, first: Content, second: Content) -> Bool {
+  first is :statement(:exception(one, these, _))
     and second is :statement(:exception(other, those, _))
-    and child.key == other.key
     and share_a_date(these, those)
+    and ((reaches_as(lines, one.key, child, :own) and reaches_as(lines, other.key, child, :own))
+      or (is_in_family(lines, child, one.key) and is_in_family(lines, child, other.key)))
 }
 
 pub spec fn share_a_date(these: [Period], those: [Period]) -> Bool {

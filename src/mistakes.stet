@@ -4,6 +4,7 @@ part proofs/mistakes
 
 import time { Date }
 import ./confusion { Prohibitions }
+import ./families { Families }
 import ./grammar { Content, Statement, SyntaxError }
 import ./meaning { has_unknown_name }
 import ./names { Name }
@@ -30,6 +31,7 @@ pub type Problem =
   | unknown(Mention, alike: Declaration?)
   | declared_again(earlier: Declaration)
   | overlap(date: Date, earlier_line_number: Int)
+  | family_overlap(child: Name, date: Date, earlier_line_number: Int)
   | confusing(adult: Name, prohibited: Name)
 
 pub data Mistake { line_number: Int, problem: Problem }
@@ -43,6 +45,7 @@ pub fn Problem.message(self) -> Text {
     :declared_again(earlier) => "line {earlier.line_number} already has the {earlier.role.noun} \"{earlier.name.text}\". Remove one, or if they're different, add something to one name"
     :overlap(date, line_number) =>
       "line {line_number} is also an exception for this child on {date}. Give each date just one"
+    :family_overlap(child, date, line_number) => "line {line_number} is also a family exception for \"{child.text}\" on {date}. Give each date just one"
     :confusing(adult, prohibited) => "by name or note, \"{adult.text}\" could be taken for \"{prohibited.text}\", who is prohibited for this child. Prohibit both, reword the note, or give each name a word that the other lacks, as in Rick Doyle Sr and Rick Doyle Jr"
   }
 }
@@ -239,8 +242,6 @@ fn known_names(lines: [Content]) -> Set<(Role, Text)> {
   Set.of(lines.filter_map(declared_by).map(declared => (declared.role, declared.name.key)))
 }
 
-data DatedLine { line_number: Int, periods: List<Period> }
-
 fn overlaps(lines: [Content]) -> List<Mistake> {
   claim every index in 0..lines.size {
     if meaning.repeats_a_date(lines, index) { points_to(result, index) }
@@ -248,45 +249,40 @@ fn overlaps(lines: [Content]) -> List<Mistake> {
 
   claim every mistake in result { meaning.repeats_a_date(lines, mistake.line_number - 1) }
 
-  var mistakes = List<Mistake>(), by_child = Map<Text, List<DatedLine>>()
+  families = Families(lines)
+  rules_by_child = families.rules_by_child(lines)
+  var mistakes = List<Mistake>()
   for index, line in lines {
-    invariant every key, dated_lines in by_child {
-      every dated in dated_lines {
-        1 <= dated.line_number <= index
-          and lines[dated.line_number - 1] is :statement(:exception(child, periods, _))
-          and child.key == key
-          and periods == dated.periods
-      }
-    }
-
-    invariant every at in 0..index {
-      if lines[at] is :statement(:exception(child, _, _)) {
-        by_child.get(child.key) is some(dated_lines)
-          and any dated in dated_lines { dated.line_number == at + 1 }
-      }
-    }
-
-    :statement(:exception(child, periods, _)) = line else continue
-    edit earlier_lines = by_child.get_or_insert(child.key, [])
-    if first_overlap(earlier_lines, periods) is some(problem) {
-      mistakes.push(Mistake { line_number: index + 1, problem })
-    } else {
-      prove not meaning.repeats_a_date(lines, index)
-    }
-
-    earlier_lines.push(DatedLine { line_number: index + 1, periods })
+    :statement(:exception(subject, _, _)) = line else continue
+    mistakes.append(families.reached_by(subject).filter_map(child => {
+      reaching = try rules_by_child.get(child.key)
+      problem = try first_overlap(lines, index, child, reaching, families)
+      Mistake { line_number: index + 1, problem }
+    }))
   }
 
   mistakes
 }
 
-fn first_overlap(earlier_lines: [DatedLine], periods: [Period]) -> Problem? {
-  claim (result is not none)
-    == any earlier in earlier_lines { meaning.share_a_date(earlier.periods, periods) }
-
-  for earlier in earlier_lines {
-    date = shared_date(earlier.periods, periods) else continue
-    return :overlap(date, earlier.line_number)
+// `reaching` has the indexes of the rules that reach the child. A child's own exception may share a
+// date with a family's.
+fn first_overlap(
+  lines: [Content],
+  index: Int,
+  child: Name,
+  reaching: [Int],
+  families: Families,
+) -> Problem? {
+  :statement(:exception(subject, periods, _)) = lines[index] else return none
+  for earlier in reaching {
+    if earlier >= index { break }
+    :statement(:exception(other, other_periods, _)) = lines[earlier] else continue
+    date = shared_date(other_periods, periods) else continue
+    match (families.has(subject), families.has(other)) {
+      (false, false) => return :overlap(date, earlier + 1)
+      (true, true) => return :family_overlap(child, date, earlier + 1)
+      else => {}
+    }
   }
 
   none

@@ -69,6 +69,26 @@ test "two exceptions for a child can't share a date" {
   expect messages([first, "only: Mia | 2027-01-05 to 2027-01-10, 2027-01-16 | Al"]).is_empty()
 }
 
+fn family_overlap_message(line_number: Int, earlier: Int, child: Str) -> Text {
+  "{line_number}: line {earlier} is also a family exception for \"{child}\" on 2027-01-15. Give each date just one"
+}
+
+test "two family exceptions can't share a date for any child whom both reach" {
+  start: List<Str> = [
+    "family: Chens | mia, leo, MIA",
+    "family: Lis | Leo",
+    "family: Wus | Mia",
+    "only: Lis | 2027-01-11 to 2027-01-15 | Al",
+  ]
+
+  expect messages(start + ["only: Wus | 2027-01-15 | Al", "only: Leo | 2027-01-15 | Al"]).is_empty()
+  expect messages(start + ["only: Chens | 2027-01-16 | Al"]).is_empty()
+  expect messages(start + ["only: {each("Lis", "Chens")} | 2027-01-15 | Al"])
+    == [family_overlap_message(10, 9, "Leo")]
+  expect messages(start + ["only: Wus | 2027-01-15 | Al", "only: Chens | 2027-01-15 | nobody"])
+    == [family_overlap_message(11, 10, "Mia"), family_overlap_message(11, 9, "Leo")]
+}
+
 test "all the mistakes are found at once, in order" {
   file = "never: Mia | Al\n\nclass: A\nclass: A\nnevr\nchild: Mia | A"
   expect find(grammar.parse(file)).map(mistake => mistake.line_number) == [1, 4, 5]
