@@ -91,8 +91,8 @@ children and families, and one for adults. So a child or a family may share a na
      [src/names.stet](src/names.stet) lists them all.
 3. No two of a child's own `only` lines may share a date. Nor may two families' `only` lines that
    reach the same child, or two for one family, even if the child has their own on that date.
-4. No `weekly` or `only` line may name an adult who isn't prohibited for that child, but could be
-   taken for one who is. That means either of these:
+4. No `weekly` or `only` line may name an adult who isn't prohibited for a child whom it reaches, but
+   could be taken for one who is, by any line that reaches that child. That means either of these:
    - Every word of the prohibited adult's name is somewhere in this adult's name or note, taken
      together, in any order. So if `Rick Doyle` is prohibited, the line can't name
      `Rick Doyle (father)`, `Rick and Ana Doyle` or an `Ana Doyle` whose note is `or Rick`.

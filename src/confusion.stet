@@ -1,5 +1,6 @@
 // Finds the prohibited adult whom another could be taken for, by rule 4 of "The whole file" in
 // GRAMMAR.md.
+import ./families { Families }
 import ./grammar { Content }
 import ./meaning
 import ./names { Name, words_of }
@@ -93,18 +94,20 @@ fn Profiles.first_like(self, profile: Profile, prohibited: Set<Text>) -> Name? {
   none
 }
 
-// `by_child` has the keys of the adults who are prohibited for each child.
+// `by_child` has the keys of the adults who are prohibited for each child or their families.
 pub type Prohibitions { by_child: Map<Text, Set<Text>>, profiles: Profiles }
 
 pub fn Prohibitions.new(lines: [Content]) -> Prohibitions {
   claim result.are_from(lines)
 
+  families = Families(lines)
   var by_child = Map<Text, Set<Text>>()
-  for index, line in lines {
-    invariant has_prohibitions(by_child, lines[..index])
-
-    :statement(:prohibition(child, barred)) = line else continue
-    by_child.get_or_insert(child.key, Set()).extend(barred.map(name => name.key))
+  for line in lines {
+    :statement(:prohibition(subject, barred)) = line else continue
+    keys = barred.map(name => name.key)
+    for child in families.reached_by(subject) {
+      by_child.get_or_insert(child.key, Set()).extend(keys)
+    }
   }
 
   Prohibitions { by_child, profiles: Profiles(lines.filter_map(grammar.adult_of)) }

@@ -408,6 +408,19 @@ test "two families' exceptions can't share a date, even if the child has their o
   )
 }
 
+test "a family's rule can't name someone like an adult who's prohibited for one child"
+    with scenarios {
+  file = sam_and_ada + """
+    family: Doyle family | Sam Doyle, Ada Doyle
+    adult: Rick Doyle
+    adult: Rick Doyle (father)
+    weekly: Doyle family | Fri | Rick Doyle (father)
+    never: Ada Doyle | Rick Doyle
+    """
+
+  with_tool(() => expect_refusal(file, line_number: 7))
+}
+
 test "an empty file isn't taken for an empty school" with scenarios {
   with_tool(() => {
     write_file("empty.txt", each("", "# Nothing yet\n"))

@@ -162,8 +162,9 @@ pub spec fn has_confusing_name(line: Content, lines: [Content]) -> Bool {
   opaque
   :statement(statement) = line else return false
   match statement {
-    :weekly(child, _, named) | :exception(child, _, named) => any name in named {
-      is_confusing(lines, child.key, name.key)
+    :weekly(subject, _, named) | :exception(subject, _, named) => any child: Text {
+      reaches(lines, subject.key, child)
+        and any name in named { is_confusing(lines, child, name.key) }
     }
     :classroom(_) | :child(..) | :family(..) | :adult(_) | :prohibition(..) => false
   }

@@ -32,7 +32,8 @@ pub type Problem =
   | declared_again(earlier: Declaration)
   | overlap(date: Date, earlier_line_number: Int)
   | family_overlap(child: Name, date: Date, earlier_line_number: Int)
-  | confusing(adult: Name, prohibited: Name)
+  // The child is named on a family's line.
+  | confusing(adult: Name, prohibited: Name, child: Name?)
 
 pub data Mistake { line_number: Int, problem: Problem }
 
@@ -46,7 +47,10 @@ pub fn Problem.message(self) -> Text {
     :overlap(date, line_number) =>
       "line {line_number} is also an exception for this child on {date}. Give each date just one"
     :family_overlap(child, date, line_number) => "line {line_number} is also a family exception for \"{child.text}\" on {date}. Give each date just one"
-    :confusing(adult, prohibited) => "by name or note, \"{adult.text}\" could be taken for \"{prohibited.text}\", who is prohibited for this child. Prohibit both, reword the note, or give each name a word that the other lacks, as in Rick Doyle Sr and Rick Doyle Jr"
+    :confusing(adult, prohibited, child) => {
+      whom = if child is some(name) { "\"{name.text}\"" } else { "this child" }
+      "by name or note, \"{adult.text}\" could be taken for \"{prohibited.text}\", who is prohibited for {whom}. Prohibit both, reword the note, or give each name a word that the other lacks, as in Rick Doyle Sr and Rick Doyle Jr"
+    }
   }
 }
 
@@ -313,6 +317,7 @@ fn confusing_names(lines: [Content]) -> List<Mistake> {
     lines.get(mistake.line_number - 1) is some(line) and meaning.has_confusing_name(line, lines)
   }
 
+  families = Families(lines)
   prohibitions = Prohibitions(lines)
   var mistakes = List<Mistake>()
   for index, line in lines {
@@ -325,11 +330,13 @@ fn confusing_names(lines: [Content]) -> List<Mistake> {
         and meaning.has_confusing_name(lines[mistake.line_number - 1], lines)
     }
 
-    :statement(:weekly(child, _, named) | :exception(child, _, named)) = line else continue
-    mistakes.append(named.filter_map(adult => {
+    :statement(:weekly(subject, _, named) | :exception(subject, _, named)) = line else continue
+    problems = families.reached_by(subject).flat_map(child => named.filter_map(adult => {
       prohibited = try prohibitions.confused_with(child, adult)
-      Mistake { line_number: index + 1, problem: :confusing(adult, prohibited) }
+      Problem.confusing(adult, prohibited, if families.has(subject) { child } else { none })
     }))
+
+    mistakes.append(problems.map(problem => Mistake { line_number: index + 1, problem }))
   }
 
   mistakes

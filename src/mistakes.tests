@@ -94,8 +94,13 @@ test "all the mistakes are found at once, in order" {
   expect find(grammar.parse(file)).map(mistake => mistake.line_number) == [1, 4, 5]
 }
 
-fn confusion_message(line_number: Int, adult: Str, prohibited: Str) -> Text {
-  "{line_number}: by name or note, \"{adult}\" could be taken for \"{prohibited}\", who is prohibited for this child. Prohibit both, reword the note, or give each name a word that the other lacks, as in Rick Doyle Sr and Rick Doyle Jr"
+fn confusion_message(
+  line_number: Int,
+  adult: Str,
+  prohibited: Str,
+  whom: Str = "this child",
+) -> Text {
+  "{line_number}: by name or note, \"{adult}\" could be taken for \"{prohibited}\", who is prohibited for {whom}. Prohibit both, reword the note, or give each name a word that the other lacks, as in Rick Doyle Sr and Rick Doyle Jr"
 }
 
 test "each adult who could be taken for a prohibited one is named beside them" {
@@ -106,6 +111,22 @@ test "each adult who could be taken for a prohibited one is named beside them" {
     "adult: Cy | Alan's wife",
     "adult: García",
   ]) == [confusion_message(6, "Bo", "Al"), confusion_message(6, "García", "José García")]
+}
+
+test "each child's adults are compared across their own lines and their families'" {
+  start: List<Str> = ["family: Chens | mia, leo", "family: Lis | Leo", "adult: Al Jr"]
+  expect messages(start + ["never: Chens | Al", "weekly: Mia | Sun | Al Jr"])
+    == [confusion_message(10, "Al Jr", "Al")]
+  expect messages(start + ["never: {each("Leo", "Lis")} | Al", "only: Chens | 1999-01-01 | Al Jr"])
+    == [confusion_message(10, "Al Jr", "Al", "\"Leo\"")]
+  expect messages(start + ["never: Lis | Al", "weekly: Mia | Sun | Al Jr"]).is_empty()
+
+  both = start + ["never: Chens | Al", "weekly: Chens | Sun | Al Jr"]
+  expect messages(both) == [
+    confusion_message(10, "Al Jr", "Al", "\"Mia\""),
+    confusion_message(10, "Al Jr", "Al", "\"Leo\""),
+  ]
+  expect messages(both + ["never: Mia | Al Jr", "never: Lis | Al Jr"]).is_empty()
 }
 
 test "a prohibited adult's own note doesn't count, and nor does an adult whom no rule names" {

@@ -115,7 +115,15 @@ type People = List<Person> where 2 <= it.size <= 5
 
 type RuleKind = weekly | exception | prohibition
 type Picks = List<u8> where 1 <= it.size <= 2
-data ModelRule { kind: RuleKind, is_for_mia: Bool, picks: Picks }
+
+table Subject | reaches_mia: Bool | reaches_leo: Bool {
+  mia         | true              | false
+  leo         | false             | true
+  chens       | true              | true
+  lis         | false             | true
+}
+
+data ModelRule { kind: RuleKind, subject: Subject, picks: Picks }
 type ModelRules = List<ModelRule> where 2 <= it.size <= 8
 
 fn typed(words: [TypedWord]) -> Text {
@@ -130,18 +138,25 @@ fn ModelRule.named(self, people: [Person]) -> List<Person> {
 
 // Each exception has a year of its own, and none is for the day that's printed.
 fn ModelRule.line(self, people: [Person], year: Int) -> Text {
-  child = if @is_for_mia { "Mia" } else { "Leo" }
   adults = @named(people).map(person => typed(person.name)).join(", ")
   match @kind {
-    :weekly => "weekly: {child} | Tue | {adults}"
-    :exception => "only: {child} | {year}-01-12 | {adults}"
-    :prohibition => "never: {child} | {adults}"
+    :weekly => "weekly: {@subject.name} | Tue | {adults}"
+    :exception => "only: {@subject.name} | {year}-01-12 | {adults}"
+    :prohibition => "never: {@subject.name} | {adults}"
   }
 }
 
+fn ModelRule.reaches(self, is_mia: Bool) -> Bool {
+  if is_mia { @subject.reaches_mia } else { @subject.reaches_leo }
+}
+
 fn ModelRule.is_mistake(self, model: [ModelRule], people: [Person]) -> Bool {
+  [true, false].any(is_mia => @reaches(is_mia) and @is_mistake_for(is_mia, model, people))
+}
+
+fn ModelRule.is_mistake_for(self, is_mia: Bool, model: [ModelRule], people: [Person]) -> Bool {
   prohibited = model
-    .filter(rule => rule.kind == :prohibition and rule.is_for_mia == @is_for_mia)
+    .filter(rule => rule.kind == :prohibition and rule.reaches(is_mia))
     .flat_map(rule => rule.named(people))
   @named(people).any(
     adult => not prohibited.has(adult) and prohibited.any(barred => {
@@ -179,6 +194,7 @@ test "just the rules that name someone like a prohibited adult are refused" (
     lines.push("adult: {typed(person.name)}{note}")
   }
 
+  lines.push("family: Chens | Mia, Leo\nfamily: Lis | Leo")
   file = "{lines.join("\n")}\nclass: Owls\nchild: Mia | Owls\nchild: Leo | Owls"
   expect refused_lines(file) == expected
 }
