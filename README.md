@@ -27,10 +27,21 @@ or `> sheets.txt` to save it. Warnings and mistakes go to standard error, so the
 
 | Exit code | Meaning |
 |-|-|
-| 0 | The sheets were printed, perhaps with warnings about children whom nobody may take. |
+| 0 | The sheets were printed, perhaps with warnings. |
 | 1 | The file has mistakes. Each is shown with its line, and no sheets were printed. |
 | 2 | The command was mistyped, or the file couldn't be read. |
 | 3 | The sheets couldn't all be written. |
+
+A `family:` line lets a rule be written once for brothers and sisters:
+
+    family: Doyle family | Sam Doyle, Ada Doyle
+    never: Doyle family | Rick Doyle
+
+There's a warning for each child whom nobody may take. After those comes one for each prohibition
+that may have been left off, where an adult may take one child that day but is prohibited for another
+who shares a family with them. That can be right for half-siblings, so the sheets are still printed.
+
+    pickup: warning: Rick Doyle may take Ada Doyle today, but is prohibited for Sam Doyle
 
 A file is refused if a rule names someone who could be taken for an adult who's prohibited for that
 child, such as `Rick Doyle (father)` for `Rick Doyle`. It's also refused if a comment holds a

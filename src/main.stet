@@ -6,6 +6,7 @@ import time { Date }
 import ./grammar
 import ./layout
 import ./mistakes { Mistake }
+import ./omissions
 import ./school
 import ./sheets { Sheet }
 
@@ -51,8 +52,8 @@ fn main() -> u8 {
 
   // A file that has a classroom and no mistakes does get its sheets.
   claim after io.read(_, _) returned _ { sheets.prepare called }
-  claim before sheets.prepare(lines, _) {
-    any io.read(_, _) returned file { lines == grammar.parse(file) }
+  claim before sheets.prepare(parsed, _) {
+    any io.read(_, _) returned file { parsed == grammar.parse(file) }
   }
 
   claim after sheets.prepare(_, _) returned prepared {
@@ -66,7 +67,8 @@ fn main() -> u8 {
 
   options = cli.read<Options>("pickup") catch e { return cli.report(e) }
   file = io.read(options.file.path()) catch e { return io.report(exit_unreadable, "pickup: {e}") }
-  prepared = sheets.prepare(grammar.parse(file), options.date) catch school.Refused(refused) {
+  lines = grammar.parse(file)
+  prepared = sheets.prepare(lines, options.date) catch school.Refused(refused) {
     point_to(refused.mistakes, options.file.text(), file)
     return io.report(
       exit_mistakes,
@@ -86,6 +88,10 @@ fn main() -> u8 {
   }
 
   warn_of_stranded_children(prepared)
+  for omission in omissions.find(prepared, lines) {
+    io.print_error("pickup: warning: {omission.message()}")
+  }
+
   0
 }
 

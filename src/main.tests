@@ -421,6 +421,92 @@ test "a family's rule can't name someone like an adult who's prohibited for one 
   with_tool(() => expect_refusal(file, line_number: 7))
 }
 
+test "a child in two households gets the rules of both, and a half-sibling is warned of"
+    with scenarios {
+  file = """
+    class: Room 4
+    child: Sam Doyle | Room 4
+    child: Ada Doyle | Room 4
+    child: Tom Reed | Room 4
+    family: Ana's house | Sam Doyle, Ada Doyle
+    family: Ben's house | Sam Doyle, Tom Reed
+    adult: Ana Doyle | mother
+    adult: Ben Reed | father
+    adult: Carl Webb
+    weekly: Ben's house | Tue | Ben Reed, Carl Webb
+    weekly: Ana's house | Mon to Fri | Ana Doyle
+    only: Ana's house | 2027-01-11 | Ben Reed
+    only: Ben's house | 2027-01-13 | Ana Doyle
+    never: Ana's house | Carl Webb
+    """
+
+  with_tool(() => {
+    write_file("good.txt", file)
+    expect run_command("good.txt 2027-01-12") == CommandResult {
+      stdout: """
+        PICKUP SHEET: Room 4
+        Tuesday 12 January 2027                                      Page 1 of 1
+        ========================================================================
+        Ada Doyle
+        !! NEVER WITH     Carl Webb
+           May go with    Ana Doyle - mother
+        ------------------------------------------------------------------------
+        Sam Doyle
+        !! NEVER WITH     Carl Webb
+           May go with    Ben Reed - father
+           May go with    Ana Doyle - mother
+        ------------------------------------------------------------------------
+        Tom Reed
+           May go with    Ben Reed - father
+           May go with    Carl Webb
+        ------------------------------------------------------------------------
+
+        """,
+      stderr: "pickup: warning: Carl Webb may take Tom Reed today, but is prohibited for Sam Doyle\n",
+    }
+  })
+}
+
+test "a prohibition that may have been left off is warned of last" with scenarios {
+  file = """
+    class: Room 4
+    child: Sam Doyle | Room 4
+    child: Ada Doyle | Room 4
+    family: Doyle family | Sam Doyle, Ada Doyle
+    adult: Ana Doyle | mother
+    adult: Rick Doyle | father
+    weekly: Doyle family | Mon to Fri | Ana Doyle
+    only: Doyle family | 2027-01-12 | rick doyle
+    never: Sam Doyle | Rick Doyle
+    """
+
+  with_tool(() => {
+    write_file("good.txt", file)
+    expect run_command("good.txt 2027-01-12") == CommandResult {
+      stdout: """
+        PICKUP SHEET: Room 4
+        Tuesday 12 January 2027                                      Page 1 of 1
+        ========================================================================
+        Ada Doyle
+           Change today   The usual weekly pickup does not apply.
+           May go with    Rick Doyle - father
+        ------------------------------------------------------------------------
+        Sam Doyle
+        !! NEVER WITH     Rick Doyle - father
+           Change today   The usual weekly pickup does not apply.
+        !! WARNING        NOBODY may take this child today. Call the office.
+        ------------------------------------------------------------------------
+
+        """,
+      stderr: """
+        pickup: warning: nobody may take Sam Doyle (Room 4)
+        pickup: warning: Rick Doyle may take Ada Doyle today, but is prohibited for Sam Doyle
+
+        """,
+    }
+  })
+}
+
 test "an empty file isn't taken for an empty school" with scenarios {
   with_tool(() => {
     write_file("empty.txt", each("", "# Nothing yet\n"))
