@@ -541,6 +541,21 @@ table Pupil | classroom: Str {
   zoe       | "Bees"
 }
 
+// Whom a rule is written for. Mia and Leo share two families, and Mia and Zoe share none.
+type Subject = mia | leo | zoe | chens | weekends | parks
+
+fn Subject.pupils(self) -> List<Pupil> {
+  match self {
+    :mia => [:mia]
+    :leo => [:leo]
+    :zoe => [:zoe]
+    :chens | :weekends => [:mia, :leo]
+    :parks => [:leo, :zoe]
+  }
+}
+
+fn Subject.is_family(self) -> Bool { self is :chens | :weekends | :parks }
+
 type Grownup = wei | grace | rick
 type Grownups = List<Grownup> where it.size > 0
 type DayIndex = Int where 0 <= it <= 8
@@ -554,6 +569,9 @@ const model_people = """
   class: Bees
   child: mia | Owls
   child: zoe | bees
+  family: chens | mia, leo
+  family: weekends | LEO, Mia, leo
+  family: parks | zoe, leo
   child: leo | OWLS
   adult: wei
   adult: grace
@@ -561,9 +579,9 @@ const model_people = """
   """
 
 type ModelRule =
-  | weekly(Pupil, Spans, Grownups)
-  | only(Pupil, Spans, List<Grownup>)
-  | barred(Pupil, Grownups)
+  | weekly(Subject, Spans, Grownups)
+  | only(Subject, Spans, List<Grownup>)
+  | barred(Subject, Grownups)
 
 fn date_text(day: Int) -> Text {
   if day < 4 { "2026-12-{28 + day}" } else { "2027-01-0{day - 3}" }
@@ -581,44 +599,63 @@ fn names_text(adults: [Grownup]) -> Text {
 
 fn line_for(rule: ModelRule) -> Text {
   match rule {
-    :weekly(pupil, spans, adults) => {
+    :weekly(whose, spans, adults) => {
       days = spans.map(((a, b)) => range_text(a % 7, b % 7, day_text))
-      "weekly: {pupil.name} | {days.join(", ")} | {names_text(adults)}"
+      "weekly: {whose.name} | {days.join(", ")} | {names_text(adults)}"
     }
-    :only(pupil, spans, adults) => {
+    :only(whose, spans, adults) => {
       dates = spans.map(((a, b)) => range_text(a, b, date_text))
-      "only: {pupil.name} | {dates.join(", ")} | {names_text(adults)}"
+      "only: {whose.name} | {dates.join(", ")} | {names_text(adults)}"
     }
-    :barred(pupil, adults) => "never: {pupil.name} | {names_text(adults)}".upper_ascii()
+    :barred(whose, adults) => "never: {whose.name} | {names_text(adults)}".upper_ascii()
   }
 }
 
 fn is_between(day: Int, a: Int, b: Int) -> Bool { a <= day <= b or b <= day <= a }
 
-fn exceptions_on(model: [ModelRule], pupil: Pupil, day: DayIndex) -> List<List<Grownup>> {
+fn exceptions_on(
+  model: [ModelRule],
+  pupil: Pupil,
+  day: DayIndex,
+  of_family: Bool,
+) -> List<List<Grownup>> {
   model.filter_map(rule => {
     :only(whose, spans, adults) = rule else return none
-    if whose == pupil and spans.any(((a, b)) => is_between(day, a, b)) { adults } else { none }
+    if whose.is_family() != of_family { return none }
+    if whose.pupils().has(pupil) and spans.any(((a, b)) => is_between(day, a, b)) {
+      adults
+    } else {
+      none
+    }
   })
 }
 
 fn has_clash(model: [ModelRule]) -> Bool {
-  Pupil.all.any(pupil => model_days.any(day => exceptions_on(model, pupil, day).size > 1))
+  Pupil.all.any(pupil => model_days.any(day => {
+    [false, true].any(of_family => exceptions_on(model, pupil, day, of_family).size > 1)
+  }))
+}
+
+fn is_barred(model: [ModelRule], pupil: Pupil, adult: Grownup) -> Bool {
+  model.any(
+    rule => rule is :barred(whose, adults) and whose.pupils().has(pupil) and adults.has(adult)
+  )
 }
 
 // What the sheet should say, as one "classroom, child: row" for each row.
 fn expected_rows(model: [ModelRule], pupil: Pupil, day: DayIndex) -> List<Text> {
   var rows = List<Text>()
-  exceptions = exceptions_on(model, pupil, day)
+  exceptions = exceptions_on(model, pupil, day, of_family: false)
+    + exceptions_on(model, pupil, day, of_family: true)
   for adult in Grownup.all {
     is_weekly = model.any(rule => {
       :weekly(whose, spans, adults) = rule else return false
       is_on_day = spans.any(((a, b)) => is_between(day % 7, a % 7, b % 7))
-      whose == pupil and is_on_day and adults.has(adult)
+      whose.pupils().has(pupil) and is_on_day and adults.has(adult)
     })
 
     is_named = if exceptions.is_empty() { is_weekly } else { exceptions[0].has(adult) }
-    if model.any(rule => rule is :barred(whose, adults) and whose == pupil and adults.has(adult)) {
+    if is_barred(model, pupil, adult) {
       rows.push("!! NEVER WITH {adult.name}")
     } else if is_named {
       rows.push("May go with {adult.name}")
@@ -640,6 +677,27 @@ fn expected_warnings(model: [ModelRule], day: DayIndex) -> List<Text> {
   Pupil.all
     .filter(pupil => expected_rows(model, pupil, day).any(row => row.contains("WARNING")))
     .map(pupil => "pickup: warning: nobody may take {pupil.name} ({pupil.classroom})")
+}
+
+fn expected_omissions(model: [ModelRule], day: DayIndex) -> List<Text> {
+  var warnings = List<Text>()
+  for pupil in Pupil.all {
+    rows = expected_rows(model, pupil, day)
+    for other in Pupil.all {
+      are_siblings =
+        Subject.all.any(whose => whose.pupils().has(pupil) and whose.pupils().has(other))
+      for adult in Grownup.all {
+        may_take = rows.any(row => row.ends_with("May go with {adult.name}"))
+        if are_siblings and may_take and is_barred(model, other, adult) {
+          warnings.push(
+            "pickup: warning: {adult.name} may take {pupil.name} today, but is prohibited for {other.name}"
+          )
+        }
+      }
+    }
+  }
+
+  warnings
 }
 
 // Reads the rows back from the printed pages.
@@ -673,7 +731,9 @@ fn expect_sheets_to_match(model: [ModelRule]) {
       warnings = printed.stderr.lines().map(line => copy line)
       expect printed.exit_code == 0
       expect printed_rows(printed.stdout).sorted() == expected.sorted()
-      expect warnings.sorted() == expected_warnings(model, day).sorted()
+      stranded = expected_warnings(model, day)
+      expect warnings.first_items(stranded.size).sorted() == stranded.sorted()
+      expect warnings[stranded.size..].sorted() == expected_omissions(model, day).sorted()
     }
   }
 }
@@ -719,6 +779,21 @@ test "no slip of one byte loses a prohibition, unless a # takes the place of its
       is_comment = at == 1 and byte == '#'
       expect allows_rick(concat([start, line[..at], typed, line[at + 1..]])) == is_comment
       expect not allows_rick(concat([start, line[..at], typed, line[at..]]))
+    }
+  }
+}
+
+test "no slip of one byte drops a child from a family whose prohibition they need" {
+  start = "class: A\nchild: Sam | A\nchild: Ada | A\nadult: Rick\nweekly: Sam | Tue | Rick\n# Them"
+  line = "\nfamily: Doyles | {each("Ada, Sam", "Sam, Ada")}\n".bytes
+  end = "never: Doyles | Rick"
+  expect allows_rick(concat([start, "\nfamily: Doyles | Ada\n", end]))
+  for at in 0..line.size {
+    expect not allows_rick(concat([start, line[..at], line[at + 1..], end]))
+    for byte in 0..256 {
+      typed: List<u8> = [u8(byte)]
+      expect not allows_rick(concat([start, line[..at], typed, line[at + 1..], end]))
+      expect not allows_rick(concat([start, line[..at], typed, line[at..], end]))
     }
   }
 }
