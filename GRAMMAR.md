@@ -4,14 +4,16 @@
 # Comments begin with a hash.
 class: Room 4
 child: Mia Chen | Room 4
+child: Leo Chen | Room 4
+family: Chen family | Mia Chen, Leo Chen
 adult: Wei Chen | father, 555-0101
 adult: Grace Chen | grandmother
 adult: Rick Doyle
 
-weekly: Mia Chen | Mon to Fri | Wei Chen
+weekly: Chen family | Mon to Fri | Wei Chen
 weekly: Mia Chen | Tue | Grace Chen
-only: Mia Chen | 2027-01-18 to 2027-01-22, 2027-02-01 | Grace Chen
-never: Mia Chen | Rick Doyle
+only: Chen family | 2027-01-18 to 2027-01-22, 2027-02-01 | Grace Chen
+never: Chen family | Rick Doyle
 ```
 
 | Line | Meaning |
@@ -35,7 +37,8 @@ The first of these that applies on the date decides:
 3. All the weekly rules that reach the child, added up.
 
 Every prohibition that reaches the child then overrides it. If that leaves nobody, the child gets a
-warning, and the next step isn't tried.
+warning, and the next step isn't tried. So one child's own exception may fall inside the family's,
+and changes nothing for the others.
 
 ## Lines
 The file is UTF-8, and may begin with a byte order mark. A line ends with LF or CR LF, whose LF the

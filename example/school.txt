@@ -2,20 +2,23 @@
 class: Room 4
 class: Kindergarten
 
-# The Chens
+# The Chens. A rule that names the family is for both children.
 child: Mia Chen | Room 4
 child: Leo Chen | Kindergarten
+family: Chen family | Mia Chen, Leo Chen
 adult: Wei Chen | father, 555-0101
 adult: Grace Chen | grandmother, 555-0142
-weekly: Mia Chen | Mon to Fri | Wei Chen
+weekly: Chen family | Mon to Fri | Wei Chen
 weekly: Mia Chen | Tue | Grace Chen
-weekly: Leo Chen | Mon to Fri | Wei Chen
 only: Leo Chen | 2027-01-11 to 2027-01-15 | Grace Chen
 
-# The Doyles. The prohibition overrides the weekly rule that names Rick.
+# The Doyles. The family's prohibition overrides the weekly rule that names Rick.
 child: Sam Doyle | Room 4
+child: Ada Doyle | Kindergarten
+family: Doyle family | Sam Doyle, Ada Doyle
 adult: Ana Doyle | mother, 555-0177
 adult: Rick Doyle
-weekly: Sam Doyle | Mon, Wed to Fri | Ana Doyle
+weekly: Doyle family | Mon, Wed to Fri | Ana Doyle
 weekly: Sam Doyle | Tue | Rick Doyle
-never: Sam Doyle | Rick Doyle
+weekly: Ada Doyle | Tue | Ana Doyle
+never: Doyle family | Rick Doyle

@@ -27,6 +27,10 @@ test "the example's sheets, with a warning for the child whom nobody may take" w
         \u{c}PICKUP SHEET: Kindergarten
         Tuesday 12 January 2027                                      Page 1 of 1
         ========================================================================
+        Ada Doyle
+        !! NEVER WITH     Rick Doyle
+           May go with    Ana Doyle - mother, 555-0177
+        ------------------------------------------------------------------------
         Leo Chen
            Change today   The usual weekly pickup does not apply.
            May go with    Grace Chen - grandmother, 555-0142
@@ -54,10 +58,10 @@ test "each mistake is pointed to, and no sheets are printed" with scenarios {
     expect run_command("bad.txt 2027-01-12") == CommandResult {
       exit_code: 1,
       stderr: """
-        bad.txt:22: there's no child or family called "Mia Chan". Check the spelling, or add the missing child: or family: line
-        bad.txt:22: there's no adult called "Rik Doyle". Check the spelling, or add the missing adult: line
+        bad.txt:25: there's no child or family called "Mia Chan". Check the spelling, or add the missing child: or family: line
+        bad.txt:25: there's no adult called "Rik Doyle". Check the spelling, or add the missing adult: line
             never: Mia Chan | Rik Doyle
-        bad.txt:23: there's a hidden control character here. Type the line again
+        bad.txt:26: there's a hidden control character here. Type the line again
             # \u{fffd}[31m
         {refusal}
         """,
@@ -106,7 +110,7 @@ test "a prohibition that was saved in another encoding is pointed to" with scena
     expect run_command("bad.txt 2027-01-12") == CommandResult {
       exit_code: 1,
       stderr: """
-        bad.txt:22: this isn't UTF-8 text. Save the file as plain text, with the encoding UTF-8
+        bad.txt:25: this isn't UTF-8 text. Save the file as plain text, with the encoding UTF-8
             never: Sam Doyle | Jos\u{fffd}
         {refusal}
         """,
