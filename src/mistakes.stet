@@ -246,6 +246,12 @@ fn known_names(lines: [Content]) -> Set<(Role, Text)> {
   Set.of(lines.filter_map(declared_by).map(declared => (declared.role, declared.name.key)))
 }
 
+data DatedLine { line_number: Int, periods: List<Period> }
+
+// The exceptions so far, by the child's key and whether they're for a family. One of the child's
+// own may share a date with a family's.
+type DatedLines = Map<(Text, Bool), List<DatedLine>>
+
 fn overlaps(lines: [Content]) -> List<Mistake> {
   claim every index in 0..lines.size {
     if meaning.repeats_a_date(lines, index) { points_to(result, index) }
@@ -254,39 +260,42 @@ fn overlaps(lines: [Content]) -> List<Mistake> {
   claim every mistake in result { meaning.repeats_a_date(lines, mistake.line_number - 1) }
 
   families = Families(lines)
-  rules_by_child = families.rules_by_child(lines)
-  var mistakes = List<Mistake>()
+  var mistakes = List<Mistake>(), by_child = DatedLines()
   for index, line in lines {
-    :statement(:exception(subject, _, _)) = line else continue
-    mistakes.append(families.reached_by(subject).filter_map(child => {
-      reaching = try rules_by_child.get(child.key)
-      problem = try first_overlap(lines, index, child, reaching, families)
+    :statement(:exception(subject, periods, _)) = line else continue
+    children = families.reached_by(subject)
+    is_family = families.has(subject)
+    mistakes.append(children.filter_map(child => {
+      (date, earlier) = try first_overlap(try by_child.get((child.key, is_family)), periods)
+      problem: Problem = if is_family {
+        :family_overlap(child, date, earlier)
+      } else {
+        :overlap(date, earlier)
+      }
+
       Mistake { line_number: index + 1, problem }
     }))
+
+    add_for_each(edit by_child, children, is_family, DatedLine { line_number: index + 1, periods })
   }
 
   mistakes
 }
 
-// `reaching` has the indexes of the rules that reach the child. A child's own exception may share a
-// date with a family's.
-fn first_overlap(
-  lines: [Content],
-  index: Int,
-  child: Name,
-  reaching: [Int],
-  families: Families,
-) -> Problem? {
-  :statement(:exception(subject, periods, _)) = lines[index] else return none
-  for earlier in reaching {
-    if earlier >= index { break }
-    :statement(:exception(other, other_periods, _)) = lines[earlier] else continue
-    date = shared_date(other_periods, periods) else continue
-    match (families.has(subject), families.has(other)) {
-      (false, false) => return :overlap(date, earlier + 1)
-      (true, true) => return :family_overlap(child, date, earlier + 1)
-      else => {}
-    }
+fn add_for_each(edit by_child: DatedLines, children: [Name], is_family: Bool, dated: DatedLine) {
+  for child in children {
+    by_child.get_or_insert((child.key, is_family), []).push(dated)
+  }
+}
+
+// Returns the date, and the number of the earlier line.
+fn first_overlap(earlier_lines: [DatedLine], periods: [Period]) -> (Date, Int)? {
+  claim (result is not none)
+    == any earlier in earlier_lines { meaning.share_a_date(earlier.periods, periods) }
+
+  for earlier in earlier_lines {
+    date = shared_date(earlier.periods, periods) else continue
+    return (date, earlier.line_number)
   }
 
   none
