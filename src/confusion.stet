@@ -102,15 +102,45 @@ pub fn Prohibitions.new(lines: [Content]) -> Prohibitions {
 
   families = Families(lines)
   var by_child = Map<Text, Set<Text>>()
-  for line in lines {
-    :statement(:prohibition(subject, barred)) = line else continue
-    keys = barred.map(name => name.key)
-    for child in families.reached_by(subject) {
-      by_child.get_or_insert(child.key, Set()).extend(keys)
+  for index, line in lines {
+    invariant every child: Text {
+      every adult: Text {
+        is_barred(by_child, child, adult) == any at in 0..index {
+          lines[at] is :statement(:prohibition(subject, named))
+            and meaning.reaches(lines, subject.key, child)
+            and meaning.has_name(named, adult)
+        }
+      }
     }
+
+    :statement(:prohibition(subject, barred)) = line else continue
+    bar(edit by_child, families.reached_by(subject), barred)
   }
 
   Prohibitions { by_child, profiles: Profiles(lines.filter_map(grammar.adult_of)) }
+}
+
+fn bar(edit by_child: Map<Text, Set<Text>>, children: [Name], barred: [Name]) {
+  claim every child: Text {
+    every adult: Text {
+      is_barred(by_child, child, adult)
+        == (is_barred(old by_child, child, adult)
+          or (meaning.has_name(children, child) and meaning.has_name(barred, adult)))
+    }
+  }
+
+  keys = barred.map(name => name.key)
+  for index, name in children {
+    invariant every child: Text {
+      every adult: Text {
+        is_barred(by_child, child, adult)
+          == (is_barred(old by_child, child, adult)
+            or (meaning.has_name(children[..index], child) and meaning.has_name(barred, adult)))
+      }
+    }
+
+    by_child.get_or_insert(name.key, Set()).extend(keys)
+  }
 }
 
 // Returns the first prohibited adult whom `adult` could be taken for, unless `adult` is prohibited
@@ -134,8 +164,11 @@ pub spec fn Prohibitions.are_from(self, lines: [Content]) -> Bool {
 spec fn has_prohibitions(by_child: Map<Text, Set<Text>>, lines: [Content]) -> Bool {
   every child: Text {
     every adult: Text {
-      meaning.prohibits(lines, child, adult)
-        == (by_child.get(child) is some(keys) and keys.has(adult))
+      meaning.prohibits(lines, child, adult) == is_barred(by_child, child, adult)
     }
   }
+}
+
+spec fn is_barred(by_child: Map<Text, Set<Text>>, child: Str, adult: Str) -> Bool {
+  by_child.get(child) is some(keys) and keys.has(adult)
 }

@@ -6,7 +6,7 @@
 import time { Date }
 import ./grammar { Content }
 import ./names { Name, words_of }
-import ./rules { Adult, Period }
+import ./rules { Adult, Period, Scope }
 
 // Prohibitions override everything. On its own dates, a child's own exception replaces a family's,
 // and either replaces the weekly rules.
@@ -22,11 +22,9 @@ pub spec fn allows(lines: [Content], child: Str, adult: Str, date: Date) -> Bool
   }
 }
 
-// A rule is either the child's own, or for one of their families.
-pub type Scope = own | family
-
 // `subject` is the name that the rule begins with.
 pub spec fn reaches(lines: [Content], subject: Str, child: Str) -> Bool {
+  opaque
   reaches_as(lines, subject, child, :own) or reaches_as(lines, subject, child, :family)
 }
 
@@ -38,7 +36,12 @@ pub spec fn reaches_as(lines: [Content], subject: Str, child: Str, scope: Scope)
 }
 
 pub spec fn is_in_family(lines: [Content], child: Str, family: Str) -> Bool {
-  is_child(child, lines) and any line in lines {
+  opaque
+  is_child(child, lines) and lists(lines, family, child)
+}
+
+pub spec fn lists(lines: [Content], family: Str, child: Str) -> Bool {
+  any line in lines {
     line is :statement(:family(name, listed)) and name.key == family and has_name(listed, child)
   }
 }
@@ -139,18 +142,29 @@ pub spec fn are_namesakes(first: Content, second: Content) -> Bool {
 }
 
 pub spec fn repeats_a_date(lines: [Content], index: Int) -> Bool {
+  repeats_a_date_as(lines, index, :own) or repeats_a_date_as(lines, index, :family)
+}
+
+pub spec fn repeats_a_date_as(lines: [Content], index: Int, scope: Scope) -> Bool {
+  opaque
   0 <= index < lines.size and any child: Text {
-    any earlier in 0..index { clash(lines, child, lines[earlier], lines[index]) }
+    any earlier in 0..index { clash(lines, child, scope, lines[earlier], lines[index]) }
   }
 }
 
 // Both are the child's own exceptions, or both are for families that the child is in.
-pub spec fn clash(lines: [Content], child: Str, first: Content, second: Content) -> Bool {
+pub spec fn clash(
+  lines: [Content],
+  child: Str,
+  scope: Scope,
+  first: Content,
+  second: Content,
+) -> Bool {
   first is :statement(:exception(one, these, _))
     and second is :statement(:exception(other, those, _))
+    and reaches_as(lines, one.key, child, scope)
+    and reaches_as(lines, other.key, child, scope)
     and share_a_date(these, those)
-    and ((reaches_as(lines, one.key, child, :own) and reaches_as(lines, other.key, child, :own))
-      or (is_in_family(lines, child, one.key) and is_in_family(lines, child, other.key)))
 }
 
 pub spec fn share_a_date(these: [Period], those: [Period]) -> Bool {

@@ -5,10 +5,11 @@ part proofs/mistakes
 import time { Date }
 import ./confusion { Prohibitions }
 import ./families { Families }
+import ./rules { Period, Scope }
+import ./filing
 import ./grammar { Content, Statement, SyntaxError }
 import ./meaning { has_unknown_name }
 import ./names { Name }
-import ./rules { Period }
 
 pub table Role    | noun: Str         | keyword: Str {
   classroom       | "classroom"       | "class"
@@ -248,10 +249,6 @@ fn known_names(lines: [Content]) -> Set<(Role, Text)> {
 
 data DatedLine { line_number: Int, periods: List<Period> }
 
-// The exceptions so far, by the child's key and whether they're for a family. One of the child's
-// own may share a date with a family's.
-type DatedLines = Map<(Text, Bool), List<DatedLine>>
-
 fn overlaps(lines: [Content]) -> List<Mistake> {
   claim every index in 0..lines.size {
     if meaning.repeats_a_date(lines, index) { points_to(result, index) }
@@ -259,33 +256,64 @@ fn overlaps(lines: [Content]) -> List<Mistake> {
 
   claim every mistake in result { meaning.repeats_a_date(lines, mistake.line_number - 1) }
 
+  overlaps_among(lines, :own) + overlaps_among(lines, :family)
+}
+
+// A child's own exception may share a date with a family's, so each kind is compared by itself.
+fn overlaps_among(lines: [Content], scope: Scope) -> List<Mistake> {
+  claim every index in 0..lines.size {
+    if meaning.repeats_a_date_as(lines, index, scope) { points_to(result, index) }
+  }
+
+  claim every mistake in result {
+    meaning.repeats_a_date_as(lines, mistake.line_number - 1, scope)
+  }
+
   families = Families(lines)
-  var mistakes = List<Mistake>(), by_child = DatedLines()
+  var mistakes = List<Mistake>(), by_child = Map<Text, List<DatedLine>>()
   for index, line in lines {
+    invariant has_exceptions(by_child, lines, scope, index)
+    invariant every at in 0..index {
+      if meaning.repeats_a_date_as(lines, at, scope) { points_to(mistakes, at) }
+    }
+
+    invariant every mistake in mistakes {
+      meaning.repeats_a_date_as(lines, mistake.line_number - 1, scope)
+    }
+
     :statement(:exception(subject, periods, _)) = line else continue
+    if families.scope_of(subject) != scope { continue }
     children = families.reached_by(subject)
-    is_family = families.has(subject)
-    mistakes.append(children.filter_map(child => {
-      (date, earlier) = try first_overlap(try by_child.get((child.key, is_family)), periods)
-      problem: Problem = if is_family {
-        :family_overlap(child, date, earlier)
-      } else {
-        :overlap(date, earlier)
-      }
+    prove every child: Text {
+      meaning.has_name(children, child) == meaning.reaches_as(lines, subject.key, child, scope)
+    }
 
-      Mistake { line_number: index + 1, problem }
-    }))
-
-    add_for_each(edit by_child, children, is_family, DatedLine { line_number: index + 1, periods })
+    problems = overlaps_with(by_child, children, periods, scope)
+    proof earlier_exceptions_are_known(by_child, lines, scope, index, children, subject, periods)
+    prove problems.is_empty() != meaning.repeats_a_date_as(lines, index, scope)
+    mistakes.append(problems.map(problem => Mistake { line_number: index + 1, problem }))
+    filing.add_for_each(edit by_child, children, DatedLine { line_number: index + 1, periods })
   }
 
   mistakes
 }
 
-fn add_for_each(edit by_child: DatedLines, children: [Name], is_family: Bool, dated: DatedLine) {
-  for child in children {
-    by_child.get_or_insert((child.key, is_family), []).push(dated)
-  }
+// Returns a problem for each child who has an earlier exception on one of these dates.
+fn overlaps_with(
+  by_child: Map<Text, List<DatedLine>>,
+  children: [Name],
+  periods: [Period],
+  scope: Scope,
+) -> List<Problem> {
+  claim result.is_empty() != any child in children { has_overlap(by_child, child.key, periods) }
+
+  children.filter_map(child => {
+    (date, earlier) = try first_overlap(try by_child.get(child.key), periods)
+    match scope {
+      :own => Problem.overlap(date, earlier)
+      :family => Problem.family_overlap(child, date, earlier)
+    }
+  })
 }
 
 // Returns the date, and the number of the earlier line.
@@ -340,13 +368,32 @@ fn confusing_names(lines: [Content]) -> List<Mistake> {
     }
 
     :statement(:weekly(subject, _, named) | :exception(subject, _, named)) = line else continue
-    problems = families.reached_by(subject).flat_map(child => named.filter_map(adult => {
-      prohibited = try prohibitions.confused_with(child, adult)
-      Problem.confusing(adult, prohibited, if families.has(subject) { child } else { none })
-    }))
-
+    problems =
+      confusions(families.reached_by(subject), named, families.scope_of(subject), prohibitions)
+    prove problems.is_empty() != meaning.has_confusing_name(line, lines)
     mistakes.append(problems.map(problem => Mistake { line_number: index + 1, problem }))
   }
 
   mistakes
+}
+
+// Returns a problem for each adult who could be taken for one who's prohibited, for each child.
+fn confusions(
+  children: [Name],
+  named: [Name],
+  scope: Scope,
+  prohibitions: Prohibitions,
+) -> List<Problem> {
+  claim every lines: [Content] {
+    if prohibitions.are_from(lines) {
+      result.is_empty() != any child in children {
+        any adult in named { meaning.is_confusing(lines, child.key, adult.key) }
+      }
+    }
+  }
+
+  children.flat_map(child => named.filter_map(adult => {
+    prohibited = try prohibitions.confused_with(child, adult)
+    Problem.confusing(adult, prohibited, if scope == :family { child } else { none })
+  }))
 }

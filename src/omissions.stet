@@ -1,4 +1,5 @@
 // Finds the prohibitions that may have been left off one child in a family.
+import ./filing
 import ./grammar { Content }
 import ./meaning { has_name }
 import ./names { Name }
@@ -24,41 +25,120 @@ pub fn find(prepared: [Sheet], lines: [Content]) -> List<Omission> {
   // None is repeated, however many families the two children share.
   claim result.all_distinct(omission => omission)
 
-  by_child = prepared.flat_map(sheet => sheet.entries).group_by(entry => entry.child.key)
+  entries = prepared.flat_map(sheet => sheet.entries)
+  by_child = entries.group_by(entry => entry.child.key)
+  prove is_grouped(by_child, entries)
   found = lines.flat_map(line => {
-    :statement(:family(_, listed)) = line else return []
-    children = Set.of(listed.map(child => child.key)).keys()
-    among(children.flat_map(child => by_child.get(child) else []))
+    within = in_family(line, by_child)
+    prove every omission: Omission {
+      within.has(omission) == (is_shown(omission, entries) and lists_both(line, omission))
+    }
+
+    within
   })
 
+  prove every omission: Omission {
+    found.has(omission)
+      == (is_shown(omission, entries) and any line in lines { lists_both(line, omission) })
+  }
+
   Set.of(found).keys()
+}
+
+fn in_family(line: Content, by_child: Map<Text, List<Entry>>) -> List<Omission> {
+  claim every entries: [Entry] {
+    if is_grouped(by_child, entries) {
+      every omission: Omission {
+        result.has(omission) == (is_shown(omission, entries) and lists_both(line, omission))
+      }
+    }
+  }
+
+  :statement(:family(_, listed)) = line else return []
+  among(entries_of(listed, by_child))
+}
+
+fn entries_of(listed: [Name], by_child: Map<Text, List<Entry>>) -> List<Entry> {
+  claim every entries: [Entry] {
+    if is_grouped(by_child, entries) {
+      (every entry in result { entries.has(entry) and has_name(listed, entry.child.key) })
+        and every entry in entries {
+          if has_name(listed, entry.child.key) { result.has(entry) }
+        }
+    }
+  }
+
+  Set.of(listed.map(child => child.key)).keys().flat_map(child => by_child.get(child) else [])
 }
 
 // This looks each adult up, so that a large family doesn't have every pair of children compared.
 fn among(family: [Entry]) -> List<Omission> {
   claim every omission: Omission { result.has(omission) == is_shown(omission, family) }
 
-  barred = family
-    .flat_map(entry => entry.prohibited.map(adult => Bar {
-      adult: adult.name.key,
-      child: entry.child,
-    }))
-    .group_by(bar => bar.adult)
-  family.flat_map(entry => entry.allowed.flat_map(adult => {
-    bars = barred.get(adult.name.key) else return []
-    bars.map(bar => Omission { adult: adult.name, child: entry.child, sibling: bar.child })
-  }))
+  barred = children_by_prohibited_adult(family)
+  family.flat_map(entry => { for_child(entry, barred) })
 }
 
-data Bar { adult: Text, child: Name }
+fn for_child(entry: Entry, barred: Map<Text, List<Name>>) -> List<Omission> {
+  claim every omission: Omission {
+    result.has(omission)
+      == (allows(entry, omission) and filing.is_under(barred, omission.adult.key, omission.sibling))
+  }
+
+  entry.allowed.flat_map(adult => {
+    siblings = barred.get(adult.name.key) else []
+    siblings.map(sibling => Omission { adult: adult.name, child: entry.child, sibling })
+  })
+}
+
+fn children_by_prohibited_adult(family: [Entry]) -> Map<Text, List<Name>> {
+  claim every adult: Text {
+    every child: Name {
+      filing.is_under(result, adult, child) == is_prohibited(adult, child, family)
+    }
+  }
+
+  var barred = Map<Text, List<Name>>()
+  for index, entry in family {
+    invariant every adult: Text {
+      every child: Name {
+        filing.is_under(barred, adult, child) == is_prohibited(adult, child, family[..index])
+      }
+    }
+
+    adults = entry.prohibited.map(adult => adult.name)
+    prove every adult: Text {
+      has_name(adults, adult) == meaning.has_adult(entry.prohibited, adult)
+    }
+
+    filing.add_for_each(edit barred, adults, entry.child)
+  }
+
+  barred
+}
+
+spec fn is_grouped(by_child: Map<Text, List<Entry>>, entries: [Entry]) -> Bool {
+  (every key, group in by_child {
+    every entry in group { entries.has(entry) and entry.child.key == key }
+  })
+    and every entry in entries {
+      by_child.get(entry.child.key) is some(group) and group.has(entry)
+    }
+}
 
 spec fn is_shown(omission: Omission, entries: [Entry]) -> Bool {
-  (any entry in entries {
-    entry.child == omission.child and any adult in entry.allowed { adult.name == omission.adult }
-  })
-    and any entry in entries {
-      entry.child == omission.sibling and meaning.has_adult(entry.prohibited, omission.adult.key)
-    }
+  (any entry in entries { allows(entry, omission) })
+    and is_prohibited(omission.adult.key, omission.sibling, entries)
+}
+
+spec fn allows(entry: Entry, omission: Omission) -> Bool {
+  entry.child == omission.child and any adult in entry.allowed { adult.name == omission.adult }
+}
+
+spec fn is_prohibited(adult: Str, child: Name, entries: [Entry]) -> Bool {
+  any entry in entries {
+    entry.child == child and meaning.has_adult(entry.prohibited, adult)
+  }
 }
 
 spec fn lists_both(line: Content, omission: Omission) -> Bool {

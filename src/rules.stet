@@ -15,6 +15,9 @@ pub const weekday_names: [Str; 7] = [
 // Both ends are included.
 pub data Period { first: Date, last: Date }
 
+// A rule is either the child's own, or for one of their families.
+pub type Scope = own | family
+
 pub data WeeklyRule { days: List<Weekday>, adults: List<Adult> }
 pub data Exception { periods: List<Period>, adults: List<Adult> }
 

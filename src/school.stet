@@ -3,11 +3,12 @@ part proofs/school
 
 import time { Date }
 import ./families { Families }
+import ./filing
 import ./grammar { Content }
-import ./meaning { Scope, has_adult, has_name }
+import ./meaning { has_adult, has_name }
 import ./mistakes { Mistake }
 import ./names { Name }
-import ./rules { Adult, Child, Exception, WeeklyRule }
+import ./rules { Adult, Child, Exception, Scope, WeeklyRule }
 
 pub data School { classrooms: List<Name>, children: List<Child> }
 pub data Refused { mistakes: List<Mistake> }
@@ -77,10 +78,30 @@ pub fn build(lines: [Content]) -> School {
 
   adults = Directory(lines.filter_map(grammar.adult_of))
   rules_by_child = Families(lines).rules_by_child(lines)
-  children = lines.filter_map(child_of).map(child => {
+  enrolled = lines.filter_map(child_of)
+  children = enrolled.map(child => {
     indexes = rules_by_child.get(child.name.key) else []
-    with_rules(child, indexes.map(index => lines[index]), adults)
+    prove every index in indexes { filing.is_under(rules_by_child, child.name.key, index) }
+    reaching = indexes.map(index => lines[index])
+    prove every at in 0..lines.size {
+      if families.is_rule_for(lines[at], child.name.key, lines) {
+        filing.is_under(rules_by_child, child.name.key, at) and indexes.has(at)
+      }
+    }
+
+    proof no_child_is_a_family(child.name.key, lines)
+    prove are_rules_for(reaching, child.name.key, lines)
+    complete = with_rules(child, reaching, adults)
+    prove has_prohibitions(complete, lines)
+    prove has_rules_of(complete, lines)
+    prove has_declared_adults(complete, lines)
+    complete
   })
+
+  // This step makes the proofs much quicker.
+  prove children.size == enrolled.size and every at, child in enrolled {
+    children[at].name == child.name and children[at].classroom == child.classroom
+  }
 
   classrooms = lines.filter_map(classroom_of)
   prove every child in children { meaning.is_classroom(child.classroom.key, lines) }
@@ -100,7 +121,7 @@ pub spec fn has_prohibitions(child: Child, lines: [Content]) -> Bool {
 
 // On every date, the child's rules name the same adults as the lines that reach that child do.
 pub spec fn has_rules_of(child: Child, lines: [Content]) -> Bool {
-  has_weekly_rules_of(child, lines)
+  are_weekly_rules_of(child.weekly_rules, child.name.key, lines)
     and are_exceptions_of(child.own_exceptions, child.name.key, :own, lines)
     and are_exceptions_of(child.family_exceptions, child.name.key, :family, lines)
     and every key: Text {
@@ -108,13 +129,12 @@ pub spec fn has_rules_of(child: Child, lines: [Content]) -> Bool {
     }
 }
 
-spec fn has_weekly_rules_of(child: Child, lines: [Content]) -> Bool {
+spec fn are_weekly_rules_of(weekly_rules: [WeeklyRule], child: Str, lines: [Content]) -> Bool {
   every date: Date {
     every key: Text {
-      meaning.weekly_rule_names(lines, child.name.key, key, date)
-        == any rule in child.weekly_rules {
-          rule.days.has(date.weekday()) and has_adult(rule.adults, key)
-        }
+      meaning.weekly_rule_names(lines, child, key, date) == any rule in weekly_rules {
+        rule.days.has(date.weekday()) and has_adult(rule.adults, key)
+      }
     }
   }
 }
@@ -152,7 +172,7 @@ fn child_of(line: Content) -> Child? {
   if line is :statement(:child(name, classroom)) { Child { name, classroom } } else { none }
 }
 
-// `reaching` has the rules that reach the child, so one that names anyone else is a family's.
+// `reaching` has the rules that reach the child, in the file's order.
 fn with_rules(child: Child, reaching: [Content], adults: Directory) -> Child {
   claim result.name == child.name and result.classroom == child.classroom
   claim every lines: [Content] {
@@ -166,40 +186,79 @@ fn with_rules(child: Child, reaching: [Content], adults: Directory) -> Child {
   claim every exception in result.own_exceptions { adults.has_all(exception.adults) }
   claim every exception in result.family_exceptions { adults.has_all(exception.adults) }
 
-  weekly_rules = reaching.filter_map(line => {
-    :statement(:weekly(_, days, named)) = line else return none
-    WeeklyRule { days, adults: adults.look_up(named) }
-  })
-
   Child {
     ..child,
-    weekly_rules,
-    own_exceptions: exceptions_in(reaching, child.name, adults, are_own: true),
-    family_exceptions: exceptions_in(reaching, child.name, adults, are_own: false),
-    prohibited: adults.look_up(reaching.flat_map(line => barred_by(line))),
+    weekly_rules: weekly_rules_in(reaching, adults),
+    own_exceptions: exceptions_in(reaching, child.name, :own, adults),
+    family_exceptions: exceptions_in(reaching, child.name, :family, adults),
+    prohibited: prohibited_in(reaching, adults),
   }
 }
 
 spec fn are_rules_for(reaching: [Content], child: Str, lines: [Content]) -> Bool {
-  not meaning.is_family(child, lines) and every line: Content {
-    reaching.has(line)
-      == (lines.has(line)
-        and families.subject_of(line) is some(subject)
-        and meaning.reaches(lines, subject.key, child))
-  }
+  not meaning.is_family(child, lines)
+    and (every line in reaching { lines.has(line) and families.is_rule_for(line, child, lines) })
+    and every line in lines {
+      if families.is_rule_for(line, child, lines) { reaching.has(line) }
+    }
 }
 
+fn weekly_rules_in(reaching: [Content], adults: Directory) -> List<WeeklyRule> {
+  claim every rule in result { adults.has_all(rule.adults) }
+  claim every lines: [Content] {
+    every child: Text {
+      if are_rules_for(reaching, child, lines) { are_weekly_rules_of(result, child, lines) }
+    }
+  }
+
+  reaching.filter_map(line => {
+    :statement(:weekly(_, days, named)) = line else return none
+    WeeklyRule { days, adults: adults.look_up(named) }
+  })
+}
+
+// An exception that reaches the child by any other name is a family's.
 fn exceptions_in(
   reaching: [Content],
   child: Name,
+  scope: Scope,
   adults: Directory,
-  are_own: Bool,
 ) -> List<Exception> {
+  claim every exception in result { adults.has_all(exception.adults) }
+  claim every lines: [Content] {
+    if are_rules_for(reaching, child.key, lines) {
+      are_exceptions_of(result, child.key, scope, lines)
+    }
+  } by {
+    prove every line in lines {
+      if line is :statement(:exception(subject, _, _)) {
+        meaning.reaches_as(lines, subject.key, child.key, scope)
+          == (meaning.reaches(lines, subject.key, child.key)
+            and (subject.key == child.key) == (scope == :own))
+      }
+    }
+  }
+
   reaching.filter_map(line => {
     :statement(:exception(subject, periods, named)) = line else return none
-    if (subject.key == child.key) != are_own { return none }
+    if (subject.key == child.key) != (scope == :own) { return none }
     Exception { periods, adults: adults.look_up(named) }
   })
+}
+
+fn prohibited_in(reaching: [Content], adults: Directory) -> List<Adult> {
+  claim adults.has_all(result)
+  claim every lines: [Content] {
+    every child: Text {
+      if are_rules_for(reaching, child, lines) {
+        every key: Text {
+          has_adult(result, key) == meaning.prohibits(lines, child, key)
+        }
+      }
+    }
+  }
+
+  adults.look_up(reaching.flat_map(line => barred_by(line)))
 }
 
 fn barred_by(line: Content) -> List<Name> {

@@ -86,7 +86,9 @@ pub fn prepare(lines: [Content], date: Date) -> List<Sheet> {
   // This step makes the proofs much quicker.
   prove every sheet in prepared {
     every entry in sheet.entries {
-      follows_file(entry, lines, date) and respects_prohibitions(entry, lines)
+      follows_file(entry, lines, date)
+        and respects_prohibitions(entry, lines)
+        and respects_family_prohibitions(entry, lines)
     }
   } by {
     prohibitions_win(entry, lines, date)

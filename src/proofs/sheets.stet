@@ -8,6 +8,19 @@ proof fn entry_follows_file(entry: Entry, child: Child, lines: [Content], date: 
 
   claim follows_file(entry, lines, date)
 
+  // These steps make the proof much quicker.
+  prove rules.any_is_dated(child.own_exceptions, date)
+    == meaning.has_exception(lines, child.name.key, :own, date)
+
+  // The same goes for the families' exceptions.
+  prove rules.any_is_dated(child.family_exceptions, date)
+    == meaning.has_exception(lines, child.name.key, :family, date)
+  prove meaning.declares_all(lines, entry.allowed)
+  prove meaning.declares_all(lines, entry.prohibited)
+  prove every key: Text {
+    has_adult(entry.prohibited, key) == meaning.prohibits(lines, child.name.key, key)
+  }
+
   prove every key: Text {
     has_adult(entry.allowed, key) == meaning.allows(lines, child.name.key, key, date)
   } by {
@@ -17,7 +30,18 @@ proof fn entry_follows_file(entry: Entry, child: Child, lines: [Content], date: 
 
 proof fn prohibitions_win(entry: Entry, lines: [Content], date: Date) {
   require follows_file(entry, lines, date)
-  claim respects_prohibitions(entry, lines)
+  require meaning.is_child(entry.child.key, lines)
+  require every index in 0..lines.size { not meaning.repeats_a_name(lines, index) }
+  claim respects_prohibitions(entry, lines) and respects_family_prohibitions(entry, lines)
+
+  school.no_child_is_a_family(entry.child.key, lines)
+  prove meaning.reaches(lines, entry.child.key, entry.child.key)
+  prove every line in lines {
+    if line is :statement(:family(family, listed)) and has_name(listed, entry.child.key) {
+      meaning.is_in_family(lines, entry.child.key, family.key)
+        and meaning.reaches(lines, family.key, entry.child.key)
+    }
+  }
 
   prove every adult in entry.allowed {
     not meaning.prohibits(lines, entry.child.key, adult.name.key)
