@@ -103,6 +103,53 @@ pub fn prepare(lines: [Content], date: Date) -> List<Sheet> {
   prepared
 }
 
+// A family's lines never change who may take a child whom it doesn't list. Any of them may be
+// added, removed or rewritten, so long as both files get sheets.
+pub proof fn other_families_change_nothing(
+  lines: [Content],
+  edited: [Content],
+  family: Str,
+  child: Str,
+  date: Date,
+) {
+  require differ_only_in(family, lines, edited)
+  require child != family
+    and not meaning.lists(lines, family, child)
+    and not meaning.lists(edited, family, child)
+  claim if prepare(lines, date) returns these and prepare(edited, date) returns those {
+    allow_the_same(child, these, those)
+  } by {
+    same_adults_are_allowed(lines, edited, family, child, date)
+  }
+}
+
+spec fn differ_only_in(family: Str, lines: [Content], edited: [Content]) -> Bool {
+  (every line in lines { is_about(family, line) or edited.has(line) })
+    and every line in edited { is_about(family, line) or lines.has(line) }
+}
+
+spec fn is_about(family: Str, line: Content) -> Bool {
+  line is :statement(
+    :family(name, _) | :weekly(name, _, _) | :exception(name, _, _) | :prohibition(name, _)
+  ) and name.key == family
+}
+
+spec fn allow_the_same(child: Str, these: [Sheet], those: [Sheet]) -> Bool {
+  every sheet in these {
+    every other_sheet in those {
+      every entry in sheet.entries {
+        every other in other_sheet.entries {
+          if entry.child.key == child and other.child.key == child {
+            every adult: Text {
+              has_adult(entry.allowed, adult) == has_adult(other.allowed, adult)
+            }
+          }
+        }
+      }
+    }
+  }
+}
+
 pub spec fn respects_prohibitions(entry: Entry, lines: [Content]) -> Bool {
   every line in lines {
     if line is :statement(:prohibition(child, barred)) and child.key == entry.child.key {

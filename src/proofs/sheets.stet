@@ -91,3 +91,55 @@ proof fn nobody_is_confused(entry: Entry, lines: [Content], date: Date) {
     every adult in entry.allowed { not meaning.could_be_taken_for(adult, barred) }
   }
 }
+
+proof fn same_adults_are_allowed(
+  lines: [Content],
+  edited: [Content],
+  family: Str,
+  child: Str,
+  date: Date,
+) {
+  require differ_only_in(family, lines, edited)
+  require child != family
+    and not meaning.lists(lines, family, child)
+    and not meaning.lists(edited, family, child)
+  claim every adult: Text {
+    meaning.allows(lines, child, adult, date) == meaning.allows(edited, child, adult, date)
+  }
+
+  prove meaning.is_child(child, lines) == meaning.is_child(child, edited)
+  prove meaning.is_family(child, lines) == meaning.is_family(child, edited)
+  prove every subject: Text {
+    meaning.lists(lines, subject, child) == meaning.lists(edited, subject, child)
+  }
+
+  prove every subject: Text {
+    meaning.is_in_family(lines, child, subject) == meaning.is_in_family(edited, child, subject)
+  }
+
+  prove every subject: Text {
+    meaning.reaches(lines, subject, child) == meaning.reaches(edited, subject, child)
+  }
+
+  prove not meaning.is_in_family(lines, child, family) and not meaning.reaches(lines, family, child)
+  prove every adult: Text {
+    meaning.prohibits(lines, child, adult) == meaning.prohibits(edited, child, adult)
+  }
+
+  prove every adult: Text {
+    meaning.weekly_rule_names(lines, child, adult, date)
+      == meaning.weekly_rule_names(edited, child, adult, date)
+  }
+
+  prove every scope: rules.Scope {
+    meaning.has_exception(lines, child, scope, date)
+      == meaning.has_exception(edited, child, scope, date)
+  }
+
+  prove every scope: rules.Scope {
+    every adult: Text {
+      meaning.exception_names(lines, child, scope, adult, date)
+        == meaning.exception_names(edited, child, scope, adult, date)
+    }
+  }
+}
