@@ -49,10 +49,14 @@ prohibition, so to lift one, delete its line.
 
 ## What it doesn't notice
 - **Other spellings and nicknames.** The program knows people only by name. It takes Rick and Richard
-  for two people, and Müller and Mueller too, and it doesn't find O'Neil in `ONeil (father)`. So give
-  each adult just one `adult:` line, put just one person on it, and spell them the same way in notes.
+  for two people, and Müller and Mueller too, and it doesn't find O'Neil in `ONeil (father)`, or a name
+  in a note that has no spaces. So give each adult just one `adult:` line, put just one person on it,
+  and spell them the same way in notes.
+- **A child who was left off a `family:` line.** They get none of its rules, and there's no warning.
+- **A namesake of an adult who's prohibited only for a brother or sister.** The warning is for the
+  same declared adult.
 - **A file that was cut short.** If what's left makes sense, it gets sheets, without any prohibitions
-  that were cut off.
+  or family members that were cut off.
 - **A `weekly:` or `only:` line that has run onto the end of a comment.** It's ignored with the comment.
 
 ## What's proved
@@ -65,15 +69,22 @@ These hold for every file and date, in any run that doesn't crash or run out of 
 - Every line goes through the parser, and it skips only blank lines and comments.
 
 **From the parsed lines to each sheet's lists**
-- No sheet allows an adult whom a `never:` line bars from that child.
+- No sheet allows an adult whom a `never:` line bars from that child, or from a family that lists
+  the child.
 - Nor does it allow one whose name and note hold every word of such an adult's name.
-- The adults allowed are exactly those on the child's `only:` line for that date, or if there's none
-  those on the child's `weekly:` lines for that day, less anyone prohibited. The adults listed as
-  prohibited are exactly those on the child's `never:` lines. Each has a declared name and note.
+- The adults allowed are exactly those on the child's own `only:` line for that date, or if there's
+  none those on a family's, or failing that those on all the `weekly:` lines for that day that reach
+  the child, less anyone prohibited. The adults listed as prohibited are exactly those on the `never:`
+  lines that reach the child. Each has a declared name and note.
+- Adding, removing or changing a family's lines never changes who may take a child whom it doesn't
+  list, so long as the file is still accepted.
+- A prohibition that may have been left off is found just when an adult is allowed for one child and
+  prohibited for another, and some family lists both. Each is found once. Printing it is only tested.
 - Each classroom has one sheet. Every child is on their classroom's sheet once, and on no other.
 - A file is refused just when it has no classroom, or a line is rejected by the parser, uses an
-  undeclared name, repeats a name, clashes with an earlier exception or names an adult who could be
-  taken for a prohibited one. A mistake is recorded for each such line, and for no other.
+  undeclared name, lists a family as a child, repeats a name, clashes with an earlier exception or
+  names an adult who could be taken for a prohibited one. A mistake is recorded for each such line,
+  and for no other.
 
 **From the lists to the pages**
 - Each child's entry begins once, and all of it is on the sheet's pages. Whatever is placed below a
@@ -86,7 +97,7 @@ These hold for every file and date, in any run that doesn't crash or run out of 
 ## What's only tested
 - **That the parser reads a line as GRAMMAR.md says.** It's compared with a second parser on
   thousands of slightly damaged lines. Every character is tried in a comment, and every one-byte
-  slip in a sample prohibition.
+  slip in a sample prohibition and a sample family.
 - **That a comment which holds a prohibition is refused.** Lines that parse as prohibitions are put
   at the end of generated comments.
 - **Which spellings match, and which are too alike to declare.** The proofs take both from
@@ -97,12 +108,14 @@ These hold for every file and date, in any run that doesn't crash or run out of 
 - **The words on the page.** The proofs don't say how one name, label or header is worded or wrapped,
   or how long a page is, and the claim on joining the pages only repeats its code. Generated pages
   are read back one at a time, and compared with the lists.
-- **What goes to standard error:** the mistakes' text and line numbers, and the copies of the warnings.
-- **The order** of sheets, children and adults, and that an adult is shown just once for a child.
+- **What goes to standard error:** the mistakes' text and line numbers, which child a mistake names,
+  and the warnings.
+- **The order** of sheets, children, adults and warnings, and that an adult is shown just once for a child.
 
 The tests also compare the printed sheets with a simple model's on generated files. Scripts run the
-built program on a file of 40 MB, and on a school of 20,000 children, which takes under a second. Each
-adult in a child's rules is compared with each who's prohibited for that child, so one child with
-10,000 of both takes about five seconds.
+built program on a file of 40 MB, and on a school of 20,000 children, with and without families,
+which takes under a second. Each adult in a child's rules is compared with each who's prohibited for
+that child, so one child with 10,000 of both takes about five seconds. A family's line costs as much
+as one for each child, so a family of 20,000 with 200 exceptions takes about 20 seconds and 2 GB.
 
 That every adult in a rule has been declared is checked again at run time, as the rule is looked up.
