@@ -5,11 +5,11 @@ part proofs/mistakes
 import time { Date }
 import ./confusion { Prohibitions }
 import ./families { Families }
-import ./rules { Period, Scope }
 import ./filing
 import ./grammar { Content, Statement, SyntaxError }
 import ./meaning { has_unknown_name }
 import ./names { Name }
+import ./rules { Period, Scope }
 
 pub table Role    | noun: Str         | keyword: Str {
   classroom       | "classroom"       | "class"
@@ -177,12 +177,6 @@ fn repeats(lines: [Content]) -> List<Mistake> {
   declarations = by_outline(lines)
   var mistakes = List<Mistake>()
   for index, line in lines {
-    invariant every at in 0..index {
-      if meaning.repeats_a_name(lines, at) { points_to(mistakes, at) }
-    }
-
-    invariant every mistake in mistakes { meaning.repeats_a_name(lines, mistake.line_number - 1) }
-
     declared = declared_by(line) else continue
     if declarations.get((declared.role.name_set(), declared.name.outline())) is some(first)
         and first.line_number <= index {

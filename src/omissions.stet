@@ -76,7 +76,7 @@ fn among(family: [Entry]) -> List<Omission> {
   claim every omission: Omission { result.has(omission) == is_shown(omission, family) }
 
   barred = children_by_prohibited_adult(family)
-  family.flat_map(entry => { for_child(entry, barred) })
+  family.flat_map(entry => for_child(entry, barred))
 }
 
 fn for_child(entry: Entry, barred: Map<Text, List<Name>>) -> List<Omission> {
@@ -99,19 +99,8 @@ fn children_by_prohibited_adult(family: [Entry]) -> Map<Text, List<Name>> {
   }
 
   var barred = Map<Text, List<Name>>()
-  for index, entry in family {
-    invariant every adult: Text {
-      every child: Name {
-        filing.is_under(barred, adult, child) == is_prohibited(adult, child, family[..index])
-      }
-    }
-
-    adults = entry.prohibited.map(adult => adult.name)
-    prove every adult: Text {
-      has_name(adults, adult) == meaning.has_adult(entry.prohibited, adult)
-    }
-
-    filing.add_for_each(edit barred, adults, entry.child)
+  for entry in family {
+    filing.add_for_each(edit barred, entry.prohibited.map(adult => adult.name), entry.child)
   }
 
   barred

@@ -80,10 +80,4 @@ proof fn earlier_exceptions_are_known(
 
   claim meaning.repeats_a_date_as(lines, index, scope)
     == any child in children { has_overlap(by_child, child.key, periods) }
-
-  prove every child in children {
-    has_overlap(by_child, child.key, periods) == any earlier in 0..index {
-      meaning.clash(lines, child.key, scope, lines[earlier], lines[index])
-    }
-  }
 }

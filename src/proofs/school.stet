@@ -30,8 +30,4 @@ pub proof fn no_child_is_a_family(child: Str, lines: [Content]) {
   require every index in 0..lines.size { not meaning.repeats_a_name(lines, index) }
   require meaning.is_child(child, lines)
   claim not meaning.is_family(child, lines)
-
-  prove every i in 0..lines.size {
-    every j in 0..i { not meaning.are_namesakes(lines[j], lines[i]) }
-  }
 }

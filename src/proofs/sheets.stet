@@ -35,13 +35,6 @@ proof fn prohibitions_win(entry: Entry, lines: [Content], date: Date) {
   claim respects_prohibitions(entry, lines) and respects_family_prohibitions(entry, lines)
 
   school.no_child_is_a_family(entry.child.key, lines)
-  prove meaning.reaches(lines, entry.child.key, entry.child.key)
-  prove every line in lines {
-    if line is :statement(:family(family, listed)) and has_name(listed, entry.child.key) {
-      meaning.is_in_family(lines, entry.child.key, family.key)
-        and meaning.reaches(lines, family.key, entry.child.key)
-    }
-  }
 
   prove every adult in entry.allowed {
     not meaning.prohibits(lines, entry.child.key, adult.name.key)
@@ -107,11 +100,7 @@ proof fn same_adults_are_allowed(
     meaning.allows(lines, child, adult, date) == meaning.allows(edited, child, adult, date)
   }
 
-  prove meaning.is_child(child, lines) == meaning.is_child(child, edited)
   prove meaning.is_family(child, lines) == meaning.is_family(child, edited)
-  prove every subject: Text {
-    meaning.lists(lines, subject, child) == meaning.lists(edited, subject, child)
-  }
 
   prove every subject: Text {
     meaning.is_in_family(lines, child, subject) == meaning.is_in_family(edited, child, subject)
@@ -124,11 +113,6 @@ proof fn same_adults_are_allowed(
   prove not meaning.is_in_family(lines, child, family) and not meaning.reaches(lines, family, child)
   prove every adult: Text {
     meaning.prohibits(lines, child, adult) == meaning.prohibits(edited, child, adult)
-  }
-
-  prove every adult: Text {
-    meaning.weekly_rule_names(lines, child, adult, date)
-      == meaning.weekly_rule_names(edited, child, adult, date)
   }
 
   prove every scope: rules.Scope {
