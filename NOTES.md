@@ -1,17 +1,15 @@
 # Notes
 
 ## Open questions about the spec
-- **Should the warning about a prohibition that may have been left off notice namesakes?** It
-  doesn't, since the owner asked for it when the same adult is prohibited. So with `Rick Doyle`
-  prohibited for Sam alone, `Rick Doyle (father)` may take Sam's sister with no warning. Prohibiting
-  `Rick Doyle` for the family does get that file refused.
+None.
 
 ## Rules that must always hold
 1. A prohibited adult never appears as allowed for that child, whatever else the file says.
 2. An exception replaces the weekly rules on its own dates, and on no others.
-3. An adult is shown as allowed just when the rules that decide that day name them, and no
-   prohibition that reaches the child bars them. The child's own exception decides, or else an
-   exception for one of the child's families, or else all the weekly rules that reach the child.
+3. An adult is shown as allowed just when the rules that decide that day name them, or an `also:`
+   line for that day that reaches the child does, and no prohibition that reaches the child bars
+   them. The child's own exception decides, or else an exception for one of the child's families,
+   or else all the weekly rules that reach the child.
 4. Every child is on their classroom's sheet, once. A child whom nobody may take has a warning.
 5. If a line can't be understood or names someone unknown, it's pointed to and no sheets are printed.
 6. The parser accepts just what GRAMMAR.md describes.
@@ -21,24 +19,33 @@
 9. An adult who's prohibited for a family is never shown as allowed for any child in it, whatever
    else the file says.
 10. A family's lines never change who may take a child whom it doesn't list.
+11. An `also:` line never takes anyone off a sheet.
+12. An `also:` line changes nothing on other dates, or for a child whom it doesn't reach.
+
+Rules 11 and 12 are about files that get sheets. An `also:` line with a mistake stops them on every
+date, as any other line does. Naming someone who could be taken for a prohibited adult is one.
 
 ## Other rules that a user would notice
 - Sheets come in the order of the `class` lines, and a classroom with no children still gets one.
 - Children are sorted by their names as written, ignoring case, accents, spaces and punctuation.
 - Names are printed as they were declared. Adults are shown once each, in the order that the lines
   name them, whether those are the child's or a family's. Families aren't printed.
-- A rule may name a prohibited adult without being a mistake. If that leaves an exception with
-  nobody, the child gets the warning, and neither a family's exception nor the weekly rules come
-  back.
+- Adults whom an `also:` line adds are labeled "Also today", after any "May go with". One who's under
+  "May go with" that day is shown only there. A child who has only an added adult gets no warning.
+- A rule, even an `also:` line, may name a prohibited adult without being a mistake. They're shown
+  only under NEVER WITH. If that leaves an exception with nobody, neither a family's exception nor
+  the weekly rules come back.
 - A family's line that clashes with another exception, or names someone who could be taken for a
   prohibited adult, gets a mistake for each child whom that affects.
 - An adult who could be taken for several prohibited ones is reported with the first of them. An
   undeclared name is only reported as unknown, and isn't compared until it's declared.
 - A name with no words, such as a lone ʻokina, could be taken for any other.
-- A child who has an exception that day, their own or a family's, is marked "Change today".
-- If an adult may take a child that day, but is prohibited for another who shares a family with
-  them, the sheets are printed with a warning on standard error. There's one for each adult and pair
-  of children. They follow the other warnings, in the order of the `family` lines.
+- A child who has an exception that day, their own or a family's, is marked "Change today". An
+  `also:` line doesn't mark them.
+- If an adult may take a child that day, by an `also:` line or any other, but is prohibited for
+  another who shares a family with them, the sheets are printed with a warning on standard error.
+  There's one for each adult and pair of children. They follow the other warnings, in the order of
+  the `family` lines.
 - Weekends and holidays are days like any other.
 - A page is 72 columns by at most 56 lines. Nothing is ever cut short, so a word that's wider than a
   page, or a name or note that's longer than one, runs over.
@@ -55,3 +62,6 @@
   doesn't list. Prohibiting one doesn't bar the other.
 - Names whose words are divided differently, like O'Neil and ONeil, aren't taken for each other. Nor
   is a name noticed inside a note that's written without spaces. Both remain a stated limit.
+- The warning about a brother or sister is only for the same declared adult. So with `Rick Doyle`
+  prohibited for Sam alone, `Rick Doyle (father)` may take Sam's sister with no warning. That
+  remains a stated limit.
