@@ -19,19 +19,19 @@ pub data Period { first: Date, last: Date }
 pub type Scope = own | family
 
 pub data WeeklyRule { days: List<Weekday>, adults: List<Adult> }
-pub data Exception { periods: List<Period>, adults: List<Adult> }
+pub data DatedRule { periods: List<Period>, adults: List<Adult> }
 
 // The weekly rules and the prohibited adults are the child's and their families' together.
 pub data Child {
   name: Name,
   classroom: Name,
   weekly_rules: List<WeeklyRule> = [],
-  own_exceptions: List<Exception> = [],
-  family_exceptions: List<Exception> = [],
+  own_exceptions: List<DatedRule> = [],
+  family_exceptions: List<DatedRule> = [],
   prohibited: List<Adult> = [],
 }
 
-pub fn Exception.covers(self, date: Date) -> Bool {
+pub fn DatedRule.covers(self, date: Date) -> Bool {
   claim result == is_dated(self, date)
 
   @periods.any(period => not date.is_before(period.first) and not period.last.is_before(date))
@@ -43,10 +43,10 @@ pub fn Child.has_exception(self, date: Date) -> Bool {
   any_covers(@own_exceptions, date) or any_covers(@family_exceptions, date)
 }
 
-fn any_covers(exceptions: [Exception], date: Date) -> Bool {
-  claim result == any_is_dated(exceptions, date)
+fn any_covers(dated: [DatedRule], date: Date) -> Bool {
+  claim result == any_is_dated(dated, date)
 
-  exceptions.any(exception => exception.covers(date))
+  dated.any(rule => rule.covers(date))
 }
 
 // Lists each adult once, in the order that the rules name them.
@@ -79,10 +79,10 @@ pub fn without_repeats(adults: [Adult]) -> List<Adult> {
   Set.of(adults).keys()
 }
 
-fn named_by(exceptions: [Exception], date: Date) -> List<Adult> {
-  claim every adult: Adult { result.has(adult) == any_names(exceptions, adult, date) }
+fn named_by(dated: [DatedRule], date: Date) -> List<Adult> {
+  claim every adult: Adult { result.has(adult) == any_names(dated, adult, date) }
 
-  exceptions.filter(exception => exception.covers(date)).flat_map(exception => exception.adults)
+  dated.filter(rule => rule.covers(date)).flat_map(rule => rule.adults)
 }
 
 fn Child.named_weekly(self, day: Weekday) -> List<Adult> {
@@ -106,16 +106,16 @@ pub spec fn may_take(adult: Adult, child: Child, date: Date) -> Bool {
   }
 }
 
-pub spec fn any_is_dated(exceptions: [Exception], date: Date) -> Bool {
-  any exception in exceptions { is_dated(exception, date) }
+pub spec fn any_is_dated(dated: [DatedRule], date: Date) -> Bool {
+  any rule in dated { is_dated(rule, date) }
 }
 
-pub spec fn any_names(exceptions: [Exception], adult: Adult, date: Date) -> Bool {
-  any exception in exceptions { is_dated(exception, date) and exception.adults.has(adult) }
+pub spec fn any_names(dated: [DatedRule], adult: Adult, date: Date) -> Bool {
+  any rule in dated { is_dated(rule, date) and rule.adults.has(adult) }
 }
 
-pub spec fn is_dated(exception: Exception, date: Date) -> Bool {
-  any period in exception.periods {
+pub spec fn is_dated(rule: DatedRule, date: Date) -> Bool {
+  any period in rule.periods {
     period.first.day_number() <= date.day_number() <= period.last.day_number()
   }
 }

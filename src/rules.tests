@@ -1,8 +1,8 @@
 fn adults(typed: [Str]) -> List<Adult> { typed.map(name => Adult { name: Name(name) }) }
 fn day(text: Str) -> Date { Date.parse(text) else panic("a test's date exists") }
 
-fn exception_for(first: Str, last: Str, typed: [Str]) -> Exception {
-  Exception { periods: [Period { first: day(first), last: day(last) }], adults: adults(typed) }
+fn exception_for(first: Str, last: Str, typed: [Str]) -> DatedRule {
+  DatedRule { periods: [Period { first: day(first), last: day(last) }], adults: adults(typed) }
 }
 
 // Mia's father collects her on weekdays, and so may her grandmother on Tuesdays.
@@ -40,7 +40,7 @@ test "a prohibition overrides a weekly rule" {
 }
 
 test "the weekly rules don't come back when an exception's only adult is prohibited" {
-  exceptions: List<Exception> = [exception_for("0000-01-01", "9999-12-31", ["Tom"])]
+  exceptions: List<DatedRule> = [exception_for("0000-01-01", "9999-12-31", ["Tom"])]
   child = Child { ..mia(), own_exceptions: exceptions, prohibited: adults(["Tom"]) }
   expect child.allowed(day(each("0000-01-01", "2027-01-12", "9999-12-31"))).is_empty()
 }

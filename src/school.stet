@@ -8,7 +8,7 @@ import ./grammar { Content }
 import ./meaning { has_adult, has_name }
 import ./mistakes { Mistake }
 import ./names { Name }
-import ./rules { Adult, Child, Exception, Scope, WeeklyRule }
+import ./rules { Adult, Child, DatedRule, Scope, WeeklyRule }
 
 pub data School { classrooms: List<Name>, children: List<Child> }
 pub data Refused { mistakes: List<Mistake> }
@@ -140,7 +140,7 @@ spec fn are_weekly_rules_of(weekly_rules: [WeeklyRule], child: Str, lines: [Cont
 }
 
 spec fn are_exceptions_of(
-  exceptions: [Exception],
+  exceptions: [DatedRule],
   child: Str,
   scope: Scope,
   lines: [Content],
@@ -223,7 +223,7 @@ fn exceptions_in(
   child: Name,
   scope: Scope,
   adults: Directory,
-) -> List<Exception> {
+) -> List<DatedRule> {
   claim every exception in result { adults.has_all(exception.adults) }
   claim every lines: [Content] {
     if are_rules_for(reaching, child.key, lines) {
@@ -242,7 +242,7 @@ fn exceptions_in(
   reaching.filter_map(line => {
     :statement(:exception(subject, periods, named)) = line else return none
     if (subject.key == child.key) != (scope == :own) { return none }
-    Exception { periods, adults: adults.look_up(named) }
+    DatedRule { periods, adults: adults.look_up(named) }
   })
 }
 

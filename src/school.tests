@@ -32,7 +32,7 @@ test "each child gets their own rules, with the adults as they were declared" {
         name: Name("Leo"),
         classroom,
         own_exceptions: [
-          Exception { periods: [Period { first: date, last: date }], adults: [rick] },
+          DatedRule { periods: [Period { first: date, last: date }], adults: [rick] },
         ],
       },
       Child { name: Name("Zoe"), classroom },
