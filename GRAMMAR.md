@@ -24,11 +24,12 @@ never: Chen family | Rick Doyle
 | `adult: ADULT` or `adult: ADULT \| NOTE` | There is such an adult. The note is printed beside the name. |
 | `weekly: CHILD \| DAYS \| ADULTS` | A weekly rule. These adults may take the child on these days. A child's weekly rules add up. |
 | `only: CHILD \| DATES \| ADULTS` | An exception. On these dates, only these adults may take the child, and the weekly rules don't count. Write `nobody` to allow no one. |
+| `also: CHILD \| DATES \| ADULTS` | An addition. On these dates, these adults may take the child too. Any number of additions may share a date, and they add up. |
 | `never: CHILD \| ADULTS` | A prohibition. These adults may never take the child, whatever any other line says. |
 
 ## Who may take a child
-A `weekly`, `only` or `never` line may name a family in place of the child. It then **reaches** every
-child in the family, whatever their classrooms. A child's own line reaches just that child.
+A `weekly`, `only`, `also` or `never` line may name a family in place of the child. It then **reaches**
+every child in the family, whatever their classrooms. A child's own line reaches just that child.
 
 The first of these that applies on the date decides:
 
@@ -54,6 +55,7 @@ statement = "class"  ":" name
           | "adult"  ":" name [ "|" note ]
           | "weekly" ":" name "|" days "|" names
           | "only"   ":" name "|" dates "|" ( names | "nobody" )
+          | "also"   ":" name "|" dates "|" names
           | "never"  ":" name "|" names
 names     = name { "," name }
 days      = day [ "to" day ] { "," day [ "to" day ] }
@@ -94,8 +96,9 @@ children and families, and one for adults. So a child or a family may share a na
      [src/names.stet](src/names.stet) lists them all.
 3. No two of a child's own `only` lines may share a date. Nor may two families' `only` lines that
    reach the same child, or two for one family, even if the child has their own on that date.
-4. No `weekly` or `only` line may name an adult who isn't prohibited for a child whom it reaches, but
-   could be taken for one who is, by any line that reaches that child. That means either of these:
+4. No `weekly`, `only` or `also` line may name an adult who isn't prohibited for a child whom it
+   reaches, but could be taken for one who is, by any line that reaches that child. That means either
+   of these:
    - Every word of the prohibited adult's name is somewhere in this adult's name or note, taken
      together, in any order. So if `Rick Doyle` is prohibited, the line can't name
      `Rick Doyle (father)`, `Rick and Ana Doyle` or an `Ana Doyle` whose note is `or Rick`.

@@ -102,7 +102,10 @@ pub spec fn is_rule_for(line: Content, child: Str, lines: [Content]) -> Bool {
 pub fn subject_of(line: Content) -> Name? {
   :statement(statement) = line else return none
   match statement {
-    :weekly(subject, _, _) | :exception(subject, _, _) | :prohibition(subject, _) => subject
+    :weekly(subject, _, _)
+      | :exception(subject, _, _)
+      | :addition(subject, _, _)
+      | :prohibition(subject, _) => subject
     :classroom(_) | :child(..) | :family(..) | :adult(_) => none
   }
 }

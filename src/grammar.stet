@@ -12,6 +12,7 @@ pub type Statement =
   | adult(Adult)
   | weekly(subject: Name, days: List<Weekday>, adults: List<Name>)
   | exception(subject: Name, periods: List<Period>, adults: List<Name>)
+  | addition(subject: Name, periods: List<Period>, adults: List<Name>)
   | prohibition(subject: Name, adults: List<Name>)
 
 pub table Keyword | word: Str | form: Str {
@@ -21,6 +22,7 @@ pub table Keyword | word: Str | form: Str {
   adult           | "adult"   | "ADULT | NOTE, or without the | and the note"
   weekly          | "weekly"  | "CHILD | DAYS | ADULTS"
   exception       | "only"    | "CHILD | DATES | ADULTS"
+  addition        | "also"    | "CHILD | DATES | ADULTS"
   prohibition     | "never"   | "CHILD | ADULTS"
 }
 
@@ -45,7 +47,7 @@ pub fn SyntaxError.message(self) -> Text {
     :control_character => "there's a hidden control character here. Type the line again"
     :prohibition_in_comment => "this comment holds a prohibition. Put the prohibition on its own line, or delete it if it has been lifted"
     :unknown_keyword =>
-      "a line has to begin with class:, child:, family:, adult:, weekly:, only:, never: or #"
+      "a line has to begin with class:, child:, family:, adult:, weekly:, only:, also:, never: or #"
     :second_colon => "a line can have only one colon. Have two lines run together?"
     :hash => "a # can only begin a line. Put a comment on a line of its own"
     :wrong_form(keyword) => "write this line as {keyword.word}: {keyword.form}"
@@ -146,6 +148,8 @@ fn parse_statement(text: Str) -> Statement {
       :weekly(parse_name(subject), parse_days(days), parse_names(adults))
     (:exception, [subject, dates, adults]) =>
       :exception(parse_name(subject), parse_dates(dates), parse_names_or_nobody(adults))
+    (:addition, [subject, dates, adults]) =>
+      :addition(parse_name(subject), parse_dates(dates), parse_names(adults))
     (:prohibition, [subject, adults]) => :prohibition(parse_name(subject), parse_names(adults))
     else => fail SyntaxError.wrong_form(keyword)
   }

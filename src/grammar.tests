@@ -26,6 +26,8 @@ test "each kind of statement" {
   dates = "2027-12-30 to 2028-01-02, 2028-02-29"
   expect parse_line("only: Mia | {dates} | Li") == :exception(Name("Mia"), periods, [Name("Li")])
   expect parse_line("only: Mia | {dates} | Nobody") == :exception(Name("Mia"), periods, [])
+  expect parse_line("also: Mia | {dates} | Li, Al")
+    == :addition(Name("Mia"), periods, [Name("Li"), Name("Al")])
 }
 
 test "spacing and the case of keywords are free" {
@@ -61,6 +63,7 @@ test "each statement has its own number of fields" {
     :weekly
   )
   expect parse_line("only: Mia | 2027-01-12") fails :wrong_form(:exception)
+  expect parse_line("also: Mia | {each("Al", "2027-01-12 | Al | Bo")}") fails :wrong_form(:addition)
   expect parse_line(each("never: Mia", "never: Mia | Mon | Al")) fails :wrong_form(:prohibition)
 }
 
@@ -68,7 +71,7 @@ test "names" {
   expect parse_line(
     "never: Mia | {each("", "Al,", ",Al", "Al,,Bo", "??", "\u{3164}")}"
   ) fails :missing_name
-  expect parse_line("only: Mia | 2027-01-12 |") fails :missing_name
+  expect parse_line("{each("only", "also")}: Mia | 2027-01-12 |") fails :missing_name
   expect parse_line("family: Chens |") fails :missing_name
   expect parse_line("never: Mia, Leo | Al") fails :comma_in_name("Mia, Leo")
   expect parse_line("adult: Al Doyle, Jr.") fails :comma_in_name("Al Doyle, Jr.")
@@ -81,6 +84,7 @@ test "only an exception can say nobody" {
     "never: Mia | nobody",
     "weekly: Mia | Mon | nobody",
     "only: Mia | 2027-01-12 | nobody, Al",
+    "also: Mia | 2027-01-12 | nobody",
   )
   expect parse_line(line) fails :misplaced_nobody
 }
@@ -93,9 +97,10 @@ test "days" {
 
 test "dates" {
   dates = each("", "2027-02-29", "2027-13-01", "2027-1-5", "01/05/2027", "Tue", "2027-01-05 to 9")
-  expect parse_line("only: Mia | {dates} | Al") fails :bad_date(dates)
+  keyword = each("only", "also")
+  expect parse_line("{keyword}: Mia | {dates} | Al") fails :bad_date(dates)
   backward = "2027-01-05 to 2027-01-04"
-  expect parse_line("only: Mia | {backward} | Al") fails :backward_range(backward)
+  expect parse_line("{keyword}: Mia | {backward} | Al") fails :backward_range(backward)
 }
 
 test "a file may have a byte order mark, CR LF, and no ending on its last line" {
@@ -176,6 +181,10 @@ const known_days: [Str; 7] = [
 
 const known_dates: [Str; 3] = ["2027-01-18", "2027-02-01", "2028-02-29"]
 
+fn Reference.periods(edit self) -> List<Period> {
+  @ranges(known_dates).map(((a, b)) => period(known_dates[a], known_dates[b]))
+}
+
 fn Reference.statement(edit self, line: Str) -> Statement {
   keyword = @tokens.remove(0).lower_ascii()
   @need(":")
@@ -204,10 +213,15 @@ fn Reference.statement(edit self, line: Str) -> Statement {
       :weekly(subject, days, @names())
     }
     "only" => {
-      periods = @ranges(known_dates).map(((a, b)) => period(known_dates[a], known_dates[b]))
+      periods = @periods()
       @need("|")
       is_nobody = @tokens.size == 1 and @skip("nobody")
       :exception(subject, periods, if is_nobody { [] } else { @names() })
+    }
+    "also" => {
+      periods = @periods()
+      @need("|")
+      :addition(subject, periods, @names())
     }
     else => fail Rejected {}
   }
@@ -248,7 +262,7 @@ fn expect_parsers_to_agree(line: Str) {
 }
 
 // Each ~ separates two pieces of the line.
-const samples: [Str; 9] = [
+const samples: [Str; 11] = [
   "class~:~ ~Room~ ~4",
   "child~:~ ~Mia~ ~|~ ~Room~ ~4",
   "family~:~The~ ~Chens~|~Mia~,~Leo~ ~Chen~,~Mia",
@@ -257,10 +271,12 @@ const samples: [Str; 9] = [
   "weekly~:~Mia~|~Mon~ ~to~ ~Wed~,~Sun~,~Tuesday~|~Al~,~Bo~,~Cy~ ~Dee~,~Ed",
   "only~:~Mia~|~2027-01-18~ ~to~ ~2027-02-01~,~2028-02-29~,~2027-01-18~|~Al~,~Bo~,~Cy",
   "only~:~Mia~|~2027-02-01~|~nobody",
+  "also~:~Mia~|~2027-01-18~ ~to~ ~2027-02-01~,~2028-02-29~|~Al~,~Bo~ ~Dee~,~Al",
+  "also~:~Mia~|~2027-02-01~|~Al",
   "never~:~Mia~|~Al~,~Bo~,~Cy~ ~Dee~,~Ed",
 ]
 
-const pieces: [Str; 38] = [
+const pieces: [Str; 39] = [
   "",
   " ",
   "\t",
@@ -283,6 +299,7 @@ const pieces: [Str; 38] = [
   "ADULT",
   "weekly",
   "only",
+  "Also",
   "never",
   "Al",
   "王",

@@ -73,7 +73,7 @@ test "each kind of unreadable line is explained, with its number and its text" w
   (line, message) = each(
     (
       "nevr: Sam Doyle | Rick Doyle",
-      "a line has to begin with class:, child:, family:, adult:, weekly:, only:, never: or #",
+      "a line has to begin with class:, child:, family:, adult:, weekly:, only:, also:, never: or #",
     ),
     ("class: A never: B", "a line can have only one colon. Have two lines run together?"),
     ("class: A # B", "a # can only begin a line. Put a comment on a line of its own"),
@@ -82,6 +82,7 @@ test "each kind of unreadable line is explained, with its number and its text" w
       "this comment holds a prohibition. Put the prohibition on its own line, or delete it if it has been lifted",
     ),
     ("never: Sam Doyle", "write this line as never: CHILD | ADULTS"),
+    ("also: Sam Doyle | Ana Doyle", "write this line as also: CHILD | DATES | ADULTS"),
     ("family: Doyles", "write this line as family: FAMILY | CHILDREN"),
     ("never: Sam Doyle |", "a name is missing, or has no letter or digit"),
     ("class: A, B", "\"A, B\" has to be one name, with no comma"),
@@ -509,6 +510,37 @@ test "a prohibition that may have been left off is warned of last" with scenario
         """,
     }
   })
+}
+
+// The lines that follow these begin at line 12.
+const chens_and_sam = """
+  class: Room 4
+  child: Mia Chen | Room 4
+  child: Leo Chen | Room 4
+  child: Sam Doyle | Room 4
+  family: Chen family | Mia Chen, Leo Chen
+  adult: Wei Chen | father
+  adult: Grace Chen | grandmother
+  adult: Tom Reed | neighbor
+  adult: Ana Doyle | mother
+  weekly: Chen family | Mon to Fri | Wei Chen
+  weekly: Sam Doyle | Mon to Fri | Ana Doyle
+
+  """
+
+test "an addition needs dates and declared adults, even if it's long past" with scenarios {
+  rest = each("2027-01-14 | nobody", "2026-11-05 | Tom Reid", "Thu | Tom Reed")
+  with_tool(() => expect_refusal("{chens_and_sam}also: Mia Chen | {rest}\n", line_number: 12))
+}
+
+test "an addition can't name someone who could be taken for a prohibited adult" with scenarios {
+  file = chens_and_sam + """
+    also: {each("Mia Chen", "Chen family")} | 2027-01-12 | Tom Reed (next door)
+    never: {each("Mia Chen", "Chen family")} | Tom Reed
+    adult: Tom Reed (next door)
+    """
+
+  with_tool(() => expect_refusal(file, line_number: 12))
 }
 
 test "an empty file isn't taken for an empty school" with scenarios {

@@ -104,6 +104,7 @@ pub spec fn has_unknown_name(line: Content, lines: [Content]) -> Bool {
     :family(_, listed) => any name in listed { not is_child(name.key, lines) }
     :weekly(subject, _, named)
       | :exception(subject, _, named)
+      | :addition(subject, _, named)
       | :prohibition(subject, named) => not (is_child(subject.key, lines)
           or is_family(subject.key, lines))
         or any name in named { not is_adult(name.key, lines) }
@@ -176,10 +177,12 @@ pub spec fn has_confusing_name(line: Content, lines: [Content]) -> Bool {
   opaque
   :statement(statement) = line else return false
   match statement {
-    :weekly(subject, _, named) | :exception(subject, _, named) => any child: Text {
-      reaches(lines, subject.key, child)
-        and any name in named { is_confusing(lines, child, name.key) }
-    }
+    :weekly(subject, _, named)
+      | :exception(subject, _, named)
+      | :addition(subject, _, named) => any child: Text {
+        reaches(lines, subject.key, child)
+          and any name in named { is_confusing(lines, child, name.key) }
+      }
     :classroom(_) | :child(..) | :family(..) | :adult(_) | :prohibition(..) => false
   }
 }

@@ -129,7 +129,7 @@ fn declared_by(line: Content) -> Mention? {
     :child(name, _) => Mention { role: :child, name }
     :family(name, _) => Mention { role: :family, name }
     :adult(adult) => Mention { role: :adult, name: adult.name }
-    :weekly(..) | :exception(..) | :prohibition(..) => none
+    :weekly(..) | :exception(..) | :addition(..) | :prohibition(..) => none
   }
 }
 
@@ -141,6 +141,7 @@ fn used_by(line: Content) -> List<Mention> {
     :family(_, children) => children.map(name => Mention { role: :child, name })
     :weekly(subject, _, adults)
         | :exception(subject, _, adults)
+        | :addition(subject, _, adults)
         | :prohibition(subject, adults) => {
       [Mention { role: :child_or_family, name: subject }]
         + adults.map(name => Mention { role: :adult, name })
@@ -361,7 +362,9 @@ fn confusing_names(lines: [Content]) -> List<Mistake> {
         and meaning.has_confusing_name(lines[mistake.line_number - 1], lines)
     }
 
-    :statement(:weekly(subject, _, named) | :exception(subject, _, named)) = line else continue
+    :statement(
+      :weekly(subject, _, named) | :exception(subject, _, named) | :addition(subject, _, named)
+    ) = line else continue
     problems =
       confusions(families.reached_by(subject), named, families.scope_of(subject), prohibitions)
     prove problems.is_empty() != meaning.has_confusing_name(line, lines)

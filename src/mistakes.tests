@@ -26,7 +26,7 @@ test "a child may share a name with an adult, but can't stand in for one" {
 }
 
 test "every kind of rule has to name known people" {
-  rule = each("weekly: Mia | Mon", "only: Mia | 1999-01-01", "never: Mia")
+  rule = each("weekly: Mia | Mon", "only: Mia | 1999-01-01", "also: Mia | 1999-01-01", "never: Mia")
   expect messages(["{rule} | Al, Bo"])
     == ["6: there's no adult called \"Bo\". Check the spelling, or add the missing adult: line"]
   expect messages(["{rule.replace("Mia", "Mya")} | Al"]) == [
@@ -89,6 +89,12 @@ test "two family exceptions can't share a date for any child whom both reach" {
     == [family_overlap_message(11, 10, "Mia"), family_overlap_message(11, 9, "Leo")]
 }
 
+test "additions may share a date with each other, and with an exception" {
+  lines = ["Mia", "Mia", "Chens", "Chens"].map(subject => "also: {subject} | 2027-01-15 | Al")
+  exception = "only: {each("Mia", "Chens")} | 2027-01-15 | Al"
+  expect messages(["family: Chens | Mia", lines.join("\n"), exception, lines[0]]).is_empty()
+}
+
 test "all the mistakes are found at once, in order" {
   file = "never: Mia | Al\n\nclass: A\nclass: A\nnevr\nchild: Mia | A"
   expect find(grammar.parse(file)).map(mistake => mistake.line_number) == [1, 4, 5]
@@ -104,8 +110,9 @@ fn confusion_message(
 }
 
 test "each adult who could be taken for a prohibited one is named beside them" {
+  rule = each("weekly: Mia | Sun", "only: Mia | 1999-01-01", "also: Mia | 1999-01-01")
   expect messages([
-    "{each("weekly: Mia | Sun", "only: Mia | 1999-01-01")} | Al, Bo, Cy, García",
+    "{rule} | Al, Bo, Cy, García",
     "never: MIA | al, josé garcía",
     "adult: Bo | Al's wife",
     "adult: Cy | Alan's wife",
@@ -167,7 +174,12 @@ test "a family shares its set of names with the children, but not with adults or
 }
 
 test "a rule may name a family in place of a child, but not in place of an adult" {
-  rule = each("weekly: Chens | Mon", "only: Chens | 1999-01-01", "never: Chens")
+  rule = each(
+    "weekly: Chens | Mon",
+    "only: Chens | 1999-01-01",
+    "also: Chens | 1999-01-01",
+    "never: Chens",
+  )
   expect messages(["{rule} | Al", "family: CHENS | Mia"]).is_empty()
   expect messages(["{rule} | Al", "family: Chen's | Mia"])
     == ["6: there's no child or family called \"Chens\". Did you mean \"Chen's\", on line 7?"]

@@ -130,7 +130,11 @@ spec fn differ_only_in(family: Str, lines: [Content], edited: [Content]) -> Bool
 
 spec fn is_about(family: Str, line: Content) -> Bool {
   line is :statement(
-    :family(name, _) | :weekly(name, _, _) | :exception(name, _, _) | :prohibition(name, _)
+    :family(name, _)
+      | :weekly(name, _, _)
+      | :exception(name, _, _)
+      | :addition(name, _, _)
+      | :prohibition(name, _)
   ) and name.key == family
 }
 

@@ -113,7 +113,7 @@ type TypedNote = List<TypedWord> where it.size <= 2
 data Person { name: TypedName, note: TypedNote }
 type People = List<Person> where 2 <= it.size <= 5
 
-type RuleKind = weekly | exception | prohibition
+type RuleKind = weekly | exception | addition | prohibition
 type Picks = List<u8> where 1 <= it.size <= 2
 
 table Subject | reaches_mia: Bool | reaches_leo: Bool {
@@ -136,12 +136,13 @@ fn ModelRule.named(self, people: [Person]) -> List<Person> {
   @picks.map(pick => people[Int(pick) % people.size])
 }
 
-// Each exception has a year of its own, and none is for the day that's printed.
+// Each dated rule has a year of its own, and none is for the day that's printed.
 fn ModelRule.line(self, people: [Person], year: Int) -> Text {
   adults = @named(people).map(person => typed(person.name)).join(", ")
   match @kind {
     :weekly => "weekly: {@subject.name} | Tue | {adults}"
     :exception => "only: {@subject.name} | {year}-01-12 | {adults}"
+    :addition => "also: {@subject.name} | {year}-01-12 | {adults}"
     :prohibition => "never: {@subject.name} | {adults}"
   }
 }
