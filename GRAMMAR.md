@@ -37,9 +37,13 @@ The first of these that applies on the date decides:
 2. An exception for one of the child's families.
 3. All the weekly rules that reach the child, added up.
 
-Every prohibition that reaches the child then overrides it. If that leaves nobody, the child gets a
-warning, and the next step isn't tried. So one child's own exception may fall inside the family's,
-and changes nothing for the others.
+So one child's own exception may fall inside the family's, and changes nothing for the others.
+
+The adults of every addition for that date that reaches the child are then added, whichever step
+decided, and even to an exception that says `nobody`.
+
+Every prohibition that reaches the child overrides all of that. If it leaves nobody, the child gets a
+warning, and the next step isn't tried.
 
 ## Lines
 The file is UTF-8, and may begin with a byte order mark. A line ends with LF or CR LF, whose LF the

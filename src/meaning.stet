@@ -8,12 +8,17 @@ import ./grammar { Content }
 import ./names { Name, words_of }
 import ./rules { Adult, Period, Scope }
 
-// Prohibitions override everything. On its own dates, a child's own exception replaces a family's,
-// and either replaces the weekly rules.
+// Prohibitions override everything. An addition counts whichever rules decide the day.
 pub spec fn allows(lines: [Content], child: Str, adult: Str, date: Date) -> Bool {
-  if prohibits(lines, child, adult) {
-    false
-  } else if has_exception(lines, child, :own, date) {
+  not prohibits(lines, child, adult)
+    and (deciding_rules_name(lines, child, adult, date)
+      or addition_names(lines, child, adult, date))
+}
+
+// On its own dates, a child's own exception replaces a family's, and either replaces the weekly
+// rules.
+pub spec fn deciding_rules_name(lines: [Content], child: Str, adult: Str, date: Date) -> Bool {
+  if has_exception(lines, child, :own, date) {
     exception_names(lines, child, :own, adult, date)
   } else if has_exception(lines, child, :family, date) {
     exception_names(lines, child, :family, adult, date)
@@ -82,6 +87,15 @@ pub spec fn weekly_rule_names(lines: [Content], child: Str, adult: Str, date: Da
     line is :statement(:weekly(subject, days, named))
       and reaches(lines, subject.key, child)
       and days.has(date.weekday())
+      and has_name(named, adult)
+  }
+}
+
+pub spec fn addition_names(lines: [Content], child: Str, adult: Str, date: Date) -> Bool {
+  any line in lines {
+    line is :statement(:addition(subject, periods, named))
+      and reaches(lines, subject.key, child)
+      and has_date(periods, date)
       and has_name(named, adult)
   }
 }

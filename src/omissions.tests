@@ -40,6 +40,13 @@ test "there's none unless the adult may take the child that day" {
   expect messages(start + ["weekly: Ada | Tue | Rick", overriding]).is_empty()
 }
 
+test "an added adult counts, on the addition's dates" {
+  start: List<Str> = ["family: Doyles | Sam, Ada", "never: Sam | Rick"]
+  expect messages(start + ["also: {each("Ada", "Doyles")} | 2027-01-12 | Rick"])
+    == ["Rick may take Ada today, but is prohibited for Sam"]
+  expect messages(start + ["also: Ada | 2027-01-13 | Rick"]).is_empty()
+}
+
 test "two children don't share a family just because each shares one with a third" {
   expect messages([
     "family: Doyles | Sam, Ada",

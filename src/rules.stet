@@ -21,13 +21,15 @@ pub type Scope = own | family
 pub data WeeklyRule { days: List<Weekday>, adults: List<Adult> }
 pub data DatedRule { periods: List<Period>, adults: List<Adult> }
 
-// The weekly rules and the prohibited adults are the child's and their families' together.
+// The weekly rules, the additions and the prohibited adults are the child's and their families'
+// together.
 pub data Child {
   name: Name,
   classroom: Name,
   weekly_rules: List<WeeklyRule> = [],
   own_exceptions: List<DatedRule> = [],
   family_exceptions: List<DatedRule> = [],
+  additions: List<DatedRule> = [],
   prohibited: List<Adult> = [],
 }
 
@@ -49,7 +51,7 @@ fn any_covers(dated: [DatedRule], date: Date) -> Bool {
   dated.any(rule => rule.covers(date))
 }
 
-// Lists each adult once, in the order that the rules name them.
+// Lists each adult once, in the order that the deciding rules and then the additions name them.
 pub fn Child.allowed(self, date: Date) -> List<Adult> {
   // Nobody is allowed who has the name of someone prohibited.
   claim every adult in result {
@@ -58,15 +60,20 @@ pub fn Child.allowed(self, date: Date) -> List<Adult> {
 
   claim every adult: Adult { result.has(adult) == may_take(adult, self, date) }
 
-  named = if any_covers(@own_exceptions, date) {
+  named = @named_by_deciding_rules(date) + named_by(@additions, date)
+  without_repeats(named.filter(adult => not @prohibits(adult)))
+}
+
+fn Child.named_by_deciding_rules(self, date: Date) -> List<Adult> {
+  claim every adult: Adult { result.has(adult) == deciding_rules_name(adult, self, date) }
+
+  if any_covers(@own_exceptions, date) {
     named_by(@own_exceptions, date)
   } else if any_covers(@family_exceptions, date) {
     named_by(@family_exceptions, date)
   } else {
     @named_weekly(date.weekday())
   }
-
-  without_repeats(named.filter(adult => not @prohibits(adult)))
 }
 
 fn Child.prohibits(self, adult: Adult) -> Bool {
@@ -93,11 +100,14 @@ fn Child.named_weekly(self, day: Weekday) -> List<Adult> {
   @weekly_rules.filter(rule => rule.days.has(day)).flat_map(rule => rule.adults)
 }
 
-// The order of precedence, as GRAMMAR.md gives it.
 pub spec fn may_take(adult: Adult, child: Child, date: Date) -> Bool {
-  if any barred in child.prohibited { barred.name.key == adult.name.key } {
-    false
-  } else if any_is_dated(child.own_exceptions, date) {
+  (every barred in child.prohibited { barred.name.key != adult.name.key })
+    and (deciding_rules_name(adult, child, date) or any_names(child.additions, adult, date))
+}
+
+// The order of precedence, as GRAMMAR.md gives it.
+pub spec fn deciding_rules_name(adult: Adult, child: Child, date: Date) -> Bool {
+  if any_is_dated(child.own_exceptions, date) {
     any_names(child.own_exceptions, adult, date)
   } else if any_is_dated(child.family_exceptions, date) {
     any_names(child.family_exceptions, adult, date)

@@ -124,6 +124,7 @@ pub spec fn has_rules_of(child: Child, lines: [Content]) -> Bool {
   are_weekly_rules_of(child.weekly_rules, child.name.key, lines)
     and are_exceptions_of(child.own_exceptions, child.name.key, :own, lines)
     and are_exceptions_of(child.family_exceptions, child.name.key, :family, lines)
+    and are_additions_of(child.additions, child.name.key, lines)
     and every key: Text {
       has_adult(child.prohibited, key) == meaning.prohibits(lines, child.name.key, key)
     }
@@ -156,10 +157,21 @@ spec fn are_exceptions_of(
   }
 }
 
+spec fn are_additions_of(additions: [DatedRule], child: Str, lines: [Content]) -> Bool {
+  every date: Date {
+    every key: Text {
+      meaning.addition_names(lines, child, key, date) == any addition in additions {
+        meaning.has_date(addition.periods, date) and has_adult(addition.adults, key)
+      }
+    }
+  }
+}
+
 // Every adult in the child's rules is as the file declares them.
 pub spec fn has_declared_adults(child: Child, lines: [Content]) -> Bool {
   meaning.declares_all(lines, child.prohibited)
     and (every rule in child.weekly_rules { meaning.declares_all(lines, rule.adults) })
+    and (every addition in child.additions { meaning.declares_all(lines, addition.adults) })
     and (every exception in child.own_exceptions { meaning.declares_all(lines, exception.adults) })
     and every exception in child.family_exceptions { meaning.declares_all(lines, exception.adults) }
 }
@@ -185,12 +197,14 @@ fn with_rules(child: Child, reaching: [Content], adults: Directory) -> Child {
   claim every rule in result.weekly_rules { adults.has_all(rule.adults) }
   claim every exception in result.own_exceptions { adults.has_all(exception.adults) }
   claim every exception in result.family_exceptions { adults.has_all(exception.adults) }
+  claim every addition in result.additions { adults.has_all(addition.adults) }
 
   Child {
     ..child,
     weekly_rules: weekly_rules_in(reaching, adults),
     own_exceptions: exceptions_in(reaching, child.name, :own, adults),
     family_exceptions: exceptions_in(reaching, child.name, :family, adults),
+    additions: additions_in(reaching, adults),
     prohibited: prohibited_in(reaching, adults),
   }
 }
@@ -242,6 +256,20 @@ fn exceptions_in(
   reaching.filter_map(line => {
     :statement(:exception(subject, periods, named)) = line else return none
     if (subject.key == child.key) != (scope == :own) { return none }
+    DatedRule { periods, adults: adults.look_up(named) }
+  })
+}
+
+fn additions_in(reaching: [Content], adults: Directory) -> List<DatedRule> {
+  claim every addition in result { adults.has_all(addition.adults) }
+  claim every lines: [Content] {
+    every child: Text {
+      if are_rules_for(reaching, child, lines) { are_additions_of(result, child, lines) }
+    }
+  }
+
+  reaching.filter_map(line => {
+    :statement(:addition(_, periods, named)) = line else return none
     DatedRule { periods, adults: adults.look_up(named) }
   })
 }

@@ -10,6 +10,7 @@ test "each child gets their own rules, with the adults as they were declared" {
     child: Zoe | Room 4
     weekly: Mia | Tue | wei, Rick
     only: Leo | 2027-01-12 | Rick
+    also: Leo | 2027-01-12 | WEI
     never: Mia | Wei
     adult: Wei | father
     adult: Rick
@@ -34,6 +35,7 @@ test "each child gets their own rules, with the adults as they were declared" {
         own_exceptions: [
           DatedRule { periods: [Period { first: date, last: date }], adults: [rick] },
         ],
+        additions: [DatedRule { periods: [Period { first: date, last: date }], adults: [wei] }],
       },
       Child { name: Name("Zoe"), classroom },
     ],
