@@ -15,7 +15,12 @@ const label_width = 18
 type Rows = List<Text>
 
 // One thing that a sheet says about a child.
-type Item = never_with(Adult) | change_today | may_go_with(Adult) | nobody_warning
+type Item =
+  | never_with(Adult)
+  | change_today
+  | may_go_with(Adult)
+  | also_today(Adult)
+  | nobody_warning
 
 // What one page says about one child. It's their whole entry, unless that's longer than a page.
 type Part { child: Name, items: List<Item>, is_first: Bool, is_last: Bool, rows: Rows }
@@ -84,7 +89,8 @@ spec fn says(entry: Entry, item: Item) -> Bool {
   match item {
     :never_with(adult) => entry.prohibited.has(adult)
     :change_today => entry.has_exception
-    :may_go_with(adult) => entry.allowed.has(adult)
+    :may_go_with(adult) => entry.allowed.has(adult) and not entry.added.has(adult)
+    :also_today(adult) => entry.allowed.has(adult) and entry.added.has(adult)
     :nobody_warning => entry.allowed.size == 0
   }
 }
@@ -171,7 +177,11 @@ fn items_of(entry: Entry) -> List<Item> {
 
   var items = entry.prohibited.map(adult => Item.never_with(adult))
   if entry.has_exception { items.push(:change_today) }
-  items.append(entry.allowed.map(adult => Item.may_go_with(adult)))
+  added = Set.of(entry.added)
+  for adult in entry.allowed {
+    items.push(if added.has(adult) { :also_today(adult) } else { :may_go_with(adult) })
+  }
+
   if entry.allowed.is_empty() { items.push(:nobody_warning) }
   items
 }
@@ -208,6 +218,7 @@ fn Item.rows(self) -> Rows {
     :never_with(adult) => labeled("!! NEVER WITH", described(adult))
     :change_today => labeled("   Change today", "The usual weekly pickup does not apply.")
     :may_go_with(adult) => labeled("   May go with", described(adult))
+    :also_today(adult) => labeled("   Also today", described(adult))
     :nobody_warning => labeled("!! WARNING", "NOBODY may take this child today. Call the office.")
   }
 }

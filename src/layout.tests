@@ -94,6 +94,7 @@ data EntryShape {
   name_words: WordCount,
   note_words: WordCount,
   allowed: ManyAdults,
+  added: ManyAdults,
   prohibited: ManyAdults,
   has_exception: Bool,
 }
@@ -105,9 +106,12 @@ type SheetShapes = List<SheetShape> where 1 <= it.size <= 2
 // No two people have the same name, so that anyone who's out of place is noticed.
 fn entry_shaped(shape: EntryShape, id: Str) -> Entry {
   note = "note ".repeat(shape.note_words).trim()
+  usual = List.filled_by(shape.allowed, n => Adult { name: Name("Friend {id}.{n}"), note })
+  added = List.filled_by(shape.added, n => Adult { name: Name("Guest {id}.{n}"), note })
   Entry {
     child: Name("Child {id}" + " name".repeat(shape.name_words)),
-    allowed: List.filled_by(shape.allowed, n => Adult { name: Name("Friend {id}.{n}"), note }),
+    allowed: usual + added,
+    added,
     prohibited: List.filled_by(shape.prohibited, n => Adult { name: Name("Foe {id}.{n}"), note }),
     has_exception: shape.has_exception,
   }
@@ -134,7 +138,8 @@ fn expected_readings(sheet: Sheet, shown: Entry) -> List<Reading> {
   }
 
   for adult in shown.allowed {
-    said.push(("May go with", "{adult.name.text} - {adult.note}".trim_suffix(" - ")))
+    label = if adult.name.text.starts_with("Guest") { "Also today" } else { "May go with" }
+    said.push((label, "{adult.name.text} - {adult.note}".trim_suffix(" - ")))
   }
 
   if shown.allowed.size == 0 {
@@ -190,11 +195,19 @@ test "a long entry goes on under its own child's name, wherever it is on the she
     name_words: 0,
     note_words: 0,
     allowed: 1,
+    added: 1,
     prohibited: 0,
     has_exception: true,
   }
 
-  long = EntryShape { ..short, note_words: 20, allowed: each(0, 60), prohibited: 60 }
+  long = EntryShape {
+    ..short,
+    note_words: 20,
+    allowed: each(0, 60),
+    added: each(0, 60),
+    prohibited: 60,
+  }
+
   var entries = List.filled(3, short)
   entries[each(0..3)] = long
   expect_to_read_back([SheetShape { name_words: 0, entries }])

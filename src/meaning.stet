@@ -15,6 +15,11 @@ pub spec fn allows(lines: [Content], child: Str, adult: Str, date: Date) -> Bool
       or addition_names(lines, child, adult, date))
 }
 
+// The adult is allowed, and wouldn't be without an addition.
+pub spec fn adds(lines: [Content], child: Str, adult: Str, date: Date) -> Bool {
+  allows(lines, child, adult, date) and not deciding_rules_name(lines, child, adult, date)
+}
+
 // On its own dates, a child's own exception replaces a family's, and either replaces the weekly
 // rules.
 pub spec fn deciding_rules_name(lines: [Content], child: Str, adult: Str, date: Date) -> Bool {

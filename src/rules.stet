@@ -64,6 +64,15 @@ pub fn Child.allowed(self, date: Date) -> List<Adult> {
   without_repeats(named.filter(adult => not @prohibits(adult)))
 }
 
+// Those who are allowed only because of an addition.
+pub fn Child.added(self, date: Date) -> List<Adult> {
+  claim every adult: Adult { result.has(adult) == is_added(adult, self, date) }
+
+  if not any_covers(@additions, date) { return [] }
+  decided = Set.of(@named_by_deciding_rules(date))
+  @allowed(date).filter(adult => not decided.has(adult))
+}
+
 fn Child.named_by_deciding_rules(self, date: Date) -> List<Adult> {
   claim every adult: Adult { result.has(adult) == deciding_rules_name(adult, self, date) }
 
@@ -103,6 +112,10 @@ fn Child.named_weekly(self, day: Weekday) -> List<Adult> {
 pub spec fn may_take(adult: Adult, child: Child, date: Date) -> Bool {
   (every barred in child.prohibited { barred.name.key != adult.name.key })
     and (deciding_rules_name(adult, child, date) or any_names(child.additions, adult, date))
+}
+
+pub spec fn is_added(adult: Adult, child: Child, date: Date) -> Bool {
+  may_take(adult, child, date) and not deciding_rules_name(adult, child, date)
 }
 
 // The order of precedence, as GRAMMAR.md gives it.

@@ -11,7 +11,13 @@ import ./school { School }
 
 pub data Sheet { classroom: Name, entries: List<Entry> }
 
-pub data Entry { child: Name, allowed: List<Adult>, prohibited: List<Adult>, has_exception: Bool }
+pub data Entry {
+  child: Name,
+  allowed: List<Adult>,     // everyone who may take the child
+  added: List<Adult> = [],  // those of them whom only an addition names
+  prohibited: List<Adult>,
+  has_exception: Bool,
+}
 
 // The sheets come in the order of the file's `class` lines.
 pub fn prepare(lines: [Content], date: Date) -> List<Sheet> {
@@ -192,9 +198,11 @@ pub spec fn follows_file(entry: Entry, lines: [Content], date: Date) -> Bool {
       == (meaning.has_exception(lines, child, :own, date)
         or meaning.has_exception(lines, child, :family, date))
     and meaning.declares_all(lines, entry.allowed)
+    and meaning.declares_all(lines, entry.added)
     and meaning.declares_all(lines, entry.prohibited)
     and every adult: Text {
       has_adult(entry.allowed, adult) == meaning.allows(lines, child, adult, date)
+        and has_adult(entry.added, adult) == meaning.adds(lines, child, adult, date)
         and has_adult(entry.prohibited, adult) == meaning.prohibits(lines, child, adult)
     }
 }
@@ -249,6 +257,7 @@ spec fn describes(entry: Entry, child: Child, date: Date) -> Bool {
         or rules.any_is_dated(child.family_exceptions, date))
     and every adult: Adult {
       entry.allowed.has(adult) == rules.may_take(adult, child, date)
+        and entry.added.has(adult) == rules.is_added(adult, child, date)
         and entry.prohibited.has(adult) == child.prohibited.has(adult)
     }
 }
@@ -259,6 +268,7 @@ fn entry_for(child: Child, date: Date) -> Entry {
   Entry {
     child: child.name,
     allowed: child.allowed(date),
+    added: child.added(date),
     prohibited: rules.without_repeats(child.prohibited),
     has_exception: child.has_exception(date),
   }
