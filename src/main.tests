@@ -808,6 +808,7 @@ const model_people = """
 type ModelRule =
   | weekly(Subject, Spans, Grownups)
   | only(Subject, Spans, List<Grownup>)
+  | also(Subject, Spans, Grownups)
   | barred(Subject, Grownups)
 
 fn date_text(day: Int) -> Text {
@@ -820,6 +821,10 @@ fn range_text(a: Int, b: Int, end_text: fn(Int) -> Text) -> Text {
   if a == b { end_text(a) } else { "{end_text(min(a, b))} to {end_text(max(a, b))}" }
 }
 
+fn dates_text(spans: Spans) -> Text {
+  spans.map(((a, b)) => range_text(a, b, date_text)).join(", ")
+}
+
 fn names_text(adults: [Grownup]) -> Text {
   if adults.is_empty() { "nobody" } else { adults.map(adult => adult.name).join(",") }
 }
@@ -830,10 +835,8 @@ fn line_for(rule: ModelRule) -> Text {
       days = spans.map(((a, b)) => range_text(a % 7, b % 7, day_text))
       "weekly: {whose.name} | {days.join(", ")} | {names_text(adults)}"
     }
-    :only(whose, spans, adults) => {
-      dates = spans.map(((a, b)) => range_text(a, b, date_text))
-      "only: {whose.name} | {dates.join(", ")} | {names_text(adults)}"
-    }
+    :only(whose, spans, adults) => "only: {whose.name} | {dates_text(spans)} | {names_text(adults)}"
+    :also(whose, spans, adults) => "also: {whose.name} | {dates_text(spans)} | {names_text(adults)}"
     :barred(whose, adults) => "never: {whose.name} | {names_text(adults)}".upper_ascii()
   }
 }
@@ -855,6 +858,19 @@ fn exceptions_on(
       none
     }
   })
+}
+
+// In the order that the lines name them, with any repeats.
+fn added_on(model: [ModelRule], pupil: Pupil, day: DayIndex) -> List<Grownup> {
+  var added = List<Grownup>()
+  for rule in model {
+    :also(whose, spans, adults) = rule else continue
+    if whose.pupils().has(pupil) and spans.any(((a, b)) => is_between(day, a, b)) {
+      added.extend(adults)
+    }
+  }
+
+  added
 }
 
 fn has_clash(model: [ModelRule]) -> Bool {
@@ -886,10 +902,12 @@ fn expected_rows(model: [ModelRule], pupil: Pupil, day: DayIndex) -> List<Text> 
       rows.push("!! NEVER WITH {adult.name}")
     } else if is_named {
       rows.push("May go with {adult.name}")
+    } else if added_on(model, pupil, day).has(adult) {
+      rows.push("Also today {adult.name}")
     }
   }
 
-  if not rows.any(row => row.starts_with("May")) {
+  if not rows.any(row => row.starts_with("May") or row.starts_with("Also")) {
     rows.push("!! WARNING NOBODY may take this child today. Call the office.")
   }
 
@@ -914,7 +932,10 @@ fn expected_omissions(model: [ModelRule], day: DayIndex) -> List<Text> {
       are_siblings =
         Subject.all.any(whose => whose.pupils().has(pupil) and whose.pupils().has(other))
       for adult in Grownup.all {
-        may_take = rows.any(row => row.ends_with("May go with {adult.name}"))
+        may_take = rows.any(
+          row => row.ends_with("May go with {adult.name}")
+            or row.ends_with("Also today {adult.name}")
+        )
         if are_siblings and may_take and is_barred(model, other, adult) {
           warnings.push(
             "pickup: warning: {adult.name} may take {pupil.name} today, but is prohibited for {other.name}"
@@ -965,13 +986,18 @@ fn expect_sheets_to_match(model: [ModelRule]) {
   }
 }
 
-test "the printed sheets match a simple model" (model: List<ModelRule>) with scenarios {
-  // Most long models have a clash and are refused, so each is also tried without its clashes.
+fn without_clashes(model: [ModelRule]) -> List<ModelRule> {
   var accepted = List<ModelRule>()
   for rule in model {
     if not has_clash(accepted + [rule]) { accepted.push(rule) }
   }
 
+  accepted
+}
+
+test "the printed sheets match a simple model" (model: List<ModelRule>) with scenarios {
+  // Most long models have a clash and are refused, so each is also tried without its clashes.
+  accepted = without_clashes(model)
   with_tool(() => {
     expect_sheets_to_match(accepted)
     if accepted != model { expect_sheets_to_match(model) }
@@ -983,8 +1009,34 @@ test "every day, date and adult in a line's lists counts" with scenarios {
     :weekly(:mia, [(0, 0), (2, 4), (6, 6)], [:wei, :rick]),
     :only(:mia, [(7, 8), (0, 0), (3, 3)], [:rick, :grace]),
     :weekly(:zoe, [(0, 6)], [:wei, :grace, :rick]),
+    :also(:parks, [(1, 1), (3, 5), (8, 8)], [:grace, :wei]),
     :barred(:zoe, [:grace, :rick]),
   ]))
+}
+
+// One child's rows, in the order that they're printed.
+fn rows_for(model: [ModelRule], pupil: Pupil, day: DayIndex) -> List<Text> {
+  lines = grammar.parse("{model_people}\n{model.map(line_for).join("\n")}")
+  date = Date.parse(date_text(day)) else panic("the model's days exist")
+  printed_rows(layout.render(sheets.prepare(lines, date), date))
+    .filter_map(row => row.strip_prefix("{pupil.classroom}, {pupil.name}: ").map(rest => copy rest))
+}
+
+test "additions leave every other row in its place, and their adults follow in the file's order" (
+  drawn: List<ModelRule>,
+  day: DayIndex,
+) {
+  model = without_clashes(drawn)
+  for pupil in Pupil.all {
+    var expected = rows_for(model.filter(rule => rule is not :also(..)), pupil, day)
+    for adult in added_on(model, pupil, day) {
+      if expected.any(row => row.ends_with(" {adult.name}")) { continue }
+      expected.retain(row => not row.contains("WARNING"))
+      expected.push("Also today {adult.name}")
+    }
+
+    expect rows_for(model, pupil, day) == expected
+  }
 }
 
 // Returns false if the file is refused.
