@@ -8,11 +8,13 @@ child: Leo Chen | Room 4
 family: Chen family | Mia Chen, Leo Chen
 adult: Wei Chen | father, 555-0101
 adult: Grace Chen | grandmother
+adult: Tom Reed | neighbor
 adult: Rick Doyle
 
 weekly: Chen family | Mon to Fri | Wei Chen
 weekly: Mia Chen | Tue | Grace Chen
 only: Chen family | 2027-01-18 to 2027-01-22, 2027-02-01 | Grace Chen
+also: Mia Chen | 2027-01-14 | Tom Reed
 never: Chen family | Rick Doyle
 ```
 

@@ -12,6 +12,10 @@ weekly: Chen family | Mon to Fri | Wei Chen
 weekly: Mia Chen | Tue | Grace Chen
 only: Leo Chen | 2027-01-11 to 2027-01-15 | Grace Chen
 
+# On one Thursday, a neighbor may fetch Mia too.
+adult: Tom Reed | neighbor, 555-0163
+also: Mia Chen | 2027-01-14 | Tom Reed
+
 # The Doyles. The family's prohibition overrides the weekly rule that names Rick.
 child: Sam Doyle | Room 4
 child: Ada Doyle | Kindergarten

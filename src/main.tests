@@ -42,6 +42,14 @@ test "the example's sheets, with a warning for the child whom nobody may take" w
   })
 }
 
+test "the example adds a neighbor for one day" with scenarios {
+  with_tool(() => {
+    rows = printed_rows(run_command("school.txt 2027-01-14").stdout)
+    expect rows.filter(row => row.contains("Also today"))
+      == ["Room 4, Mia Chen: Also today Tom Reed - neighbor, 555-0163"]
+  })
+}
+
 test "the sample in GRAMMAR.md is accepted" with scenarios {
   sample = grammar_page.utf8_lossy().split_text("```").list()[1].trim_prefix("text")
   with_tool(() => {
@@ -49,6 +57,7 @@ test "the sample in GRAMMAR.md is accepted" with scenarios {
     printed = run_command("sample.txt 2027-01-18")
     expect printed.exit_code == 0 and printed.stderr == ""
     expect printed.stdout.contains("Grace Chen") and not printed.stdout.contains("Wei Chen")
+    expect run_command("sample.txt 2027-01-14").stdout.count("Also today     Tom Reed") == 1
   })
 }
 
@@ -58,10 +67,10 @@ test "each mistake is pointed to, and no sheets are printed" with scenarios {
     expect run_command("bad.txt 2027-01-12") == CommandResult {
       exit_code: 1,
       stderr: """
-        bad.txt:25: there's no child or family called "Mia Chan". Check the spelling, or add the missing child: or family: line
-        bad.txt:25: there's no adult called "Rik Doyle". Check the spelling, or add the missing adult: line
+        bad.txt:29: there's no child or family called "Mia Chan". Check the spelling, or add the missing child: or family: line
+        bad.txt:29: there's no adult called "Rik Doyle". Check the spelling, or add the missing adult: line
             never: Mia Chan | Rik Doyle
-        bad.txt:26: there's a hidden control character here. Type the line again
+        bad.txt:30: there's a hidden control character here. Type the line again
             # \u{fffd}[31m
         {refusal}
         """,
@@ -111,7 +120,7 @@ test "a prohibition that was saved in another encoding is pointed to" with scena
     expect run_command("bad.txt 2027-01-12") == CommandResult {
       exit_code: 1,
       stderr: """
-        bad.txt:25: this isn't UTF-8 text. Save the file as plain text, with the encoding UTF-8
+        bad.txt:29: this isn't UTF-8 text. Save the file as plain text, with the encoding UTF-8
             never: Sam Doyle | Jos\u{fffd}
         {refusal}
         """,
