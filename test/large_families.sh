@@ -32,6 +32,15 @@ expect_count 20000 'NEVER WITH  *Stranger' sheets
 expect_count 2 'warning' warnings
 expect_count 1 'Parent 9999 may take Child 19998 today, but is prohibited for Child 19999$' warnings
 
+# Everyone gets the sitter added, whom some have already, and a prohibited adult, whom none may have.
+{ cat school.txt; echo 'also: Everyone | 2027-01-12 | Stranger, Sitter'; } > added.txt
+"$PROGRAM" added.txt 2027-01-12 > sheets 2> warnings
+expect_count 17999 'May go with  *Parent' sheets
+expect_count 2000 'May go with  *Sitter' sheets
+expect_count 18000 'Also today  *Sitter' sheets
+expect_count 0 'Also today  *Stranger' sheets
+expect_count 0 'nobody may take' warnings
+
 # An exception for everyone clashes for each child whose other family has one.
 echo 'only: Everyone | 2027-01-15 | nobody' >> school.txt
 code=0
