@@ -69,8 +69,9 @@ pub fn Child.added(self, date: Date) -> List<Adult> {
   claim every adult: Adult { result.has(adult) == is_added(adult, self, date) }
 
   if not any_covers(@additions, date) { return [] }
-  decided = Set.of(@named_by_deciding_rules(date))
-  @allowed(date).filter(adult => not decided.has(adult))
+  decided = Set.of(@named_by_deciding_rules(date).map(adult => adult.name.key))
+  prove every key: Text { decided.has(key) == deciding_rules_have_key(key, self, date) }
+  @allowed(date).filter(adult => not decided.has(adult.name.key))
 }
 
 fn Child.named_by_deciding_rules(self, date: Date) -> List<Adult> {
@@ -115,7 +116,13 @@ pub spec fn may_take(adult: Adult, child: Child, date: Date) -> Bool {
 }
 
 pub spec fn is_added(adult: Adult, child: Child, date: Date) -> Bool {
-  may_take(adult, child, date) and not deciding_rules_name(adult, child, date)
+  may_take(adult, child, date) and not deciding_rules_have_key(adult.name.key, child, date)
+}
+
+pub spec fn deciding_rules_have_key(key: Str, child: Child, date: Date) -> Bool {
+  any adult: Adult {
+    adult.name.key == key and deciding_rules_name(adult, child, date)
+  }
 }
 
 // The order of precedence, as GRAMMAR.md gives it.

@@ -15,16 +15,14 @@ proof fn entry_follows_file(entry: Entry, child: Child, lines: [Content], date: 
   // The same goes for the families' exceptions.
   prove rules.any_is_dated(child.family_exceptions, date)
     == meaning.has_exception(lines, child.name.key, :family, date)
-  prove meaning.declares_all(lines, entry.allowed)
-  prove meaning.declares_all(lines, entry.prohibited)
-  prove every key: Text {
-    has_adult(entry.prohibited, key) == meaning.prohibits(lines, child.name.key, key)
-  }
-
+  adults_are_declared(entry, child, lines, date)
   prove every key: Text {
     has_adult(entry.allowed, key) == meaning.allows(lines, child.name.key, key, date)
+      and has_adult(entry.added, key) == meaning.adds(lines, child.name.key, key, date)
+      and has_adult(entry.prohibited, key) == meaning.prohibits(lines, child.name.key, key)
   } by {
-    allowed_by_name(entry.allowed, child, key, date)
+    lists_by_name(entry, child, key, date)
+    rules_by_name(child, lines, key, date)
   }
 }
 
@@ -41,32 +39,63 @@ proof fn prohibitions_win(entry: Entry, lines: [Content], date: Date) {
   }
 }
 
-// This is `rules.may_take` for a name, which is how the file's lines refer to an adult.
-proof fn allowed_by_name(allowed: [Adult], child: Child, key: Str, date: Date) {
-  require every adult: Adult { allowed.has(adult) == rules.may_take(adult, child, date) }
-  claim has_adult(allowed, key)
-    == if has_adult(child.prohibited, key) {
-      false
-    } else if rules.any_is_dated(child.own_exceptions, date) {
-      any exception in child.own_exceptions {
-        meaning.has_date(exception.periods, date) and has_adult(exception.adults, key)
-      }
+proof fn adults_are_declared(entry: Entry, child: Child, lines: [Content], date: Date) {
+  require describes(entry, child, date), school.has_declared_adults(child, lines)
+  claim meaning.declares_all(lines, entry.allowed)
+  claim meaning.declares_all(lines, entry.added)
+  claim meaning.declares_all(lines, entry.prohibited)
+}
+
+// These are the entry's lists by name, which is how the file's lines refer to an adult.
+proof fn lists_by_name(entry: Entry, child: Child, key: Str, date: Date) {
+  require describes(entry, child, date)
+  claim has_adult(entry.prohibited, key) == has_adult(child.prohibited, key)
+  claim has_adult(entry.allowed, key)
+    == (not has_adult(child.prohibited, key)
+      and (rules.deciding_rules_have_key(key, child, date)
+        or any_has_key(child.additions, key, date)))
+  claim has_adult(entry.added, key)
+    == (has_adult(entry.allowed, key) and not rules.deciding_rules_have_key(key, child, date))
+
+  prove every addition in child.additions {
+    every adult in addition.adults {
+      entry.allowed.has(adult) == rules.may_take(adult, child, date)
+    }
+  }
+}
+
+proof fn rules_by_name(child: Child, lines: [Content], key: Str, date: Date) {
+  require school.has_rules_of(child, lines)
+  claim has_adult(child.prohibited, key) == meaning.prohibits(lines, child.name.key, key)
+  claim any_has_key(child.additions, key, date)
+    == meaning.addition_names(lines, child.name.key, key, date)
+  claim rules.deciding_rules_have_key(key, child, date)
+    == meaning.deciding_rules_name(lines, child.name.key, key, date)
+
+  prove rules.any_is_dated(child.own_exceptions, date)
+    == meaning.has_exception(lines, child.name.key, :own, date)
+  prove rules.any_is_dated(child.family_exceptions, date)
+    == meaning.has_exception(lines, child.name.key, :family, date)
+
+  precedence_by_name(child, key, date)
+}
+
+proof fn precedence_by_name(child: Child, key: Str, date: Date) {
+  claim rules.deciding_rules_have_key(key, child, date)
+    == if rules.any_is_dated(child.own_exceptions, date) {
+      any_has_key(child.own_exceptions, key, date)
     } else if rules.any_is_dated(child.family_exceptions, date) {
-      any exception in child.family_exceptions {
-        meaning.has_date(exception.periods, date) and has_adult(exception.adults, key)
-      }
+      any_has_key(child.family_exceptions, key, date)
     } else {
       any rule in child.weekly_rules {
         rule.days.has(date.weekday()) and has_adult(rule.adults, key)
       }
     }
+}
 
-  prove every exception in child.own_exceptions {
-    every adult in exception.adults { allowed.has(adult) == rules.may_take(adult, child, date) }
-  }
-
-  prove every exception in child.family_exceptions {
-    every adult in exception.adults { allowed.has(adult) == rules.may_take(adult, child, date) }
+spec fn any_has_key(dated: [rules.DatedRule], key: Str, date: Date) -> Bool {
+  any rule in dated {
+    meaning.has_date(rule.periods, date) and has_adult(rule.adults, key)
   }
 }
 
