@@ -160,6 +160,80 @@ spec fn allow_the_same(child: Str, these: [Sheet], those: [Sheet]) -> Bool {
   }
 }
 
+// Writing more `also` lines never takes a child or an adult off a sheet, so long as both files get
+// sheets.
+pub proof fn additions_take_nobody_off(lines: [Content], longer: [Content], date: Date) {
+  require differ_only_in_additions(lines, longer)
+  require every line in lines { longer.has(line) }
+  claim if prepare(lines, date) returns these and prepare(longer, date) returns those {
+    every sheet in these {
+      every entry in sheet.entries {
+        is_listed(entry.child, sheet.classroom, those) and every other_sheet in those {
+          every other in other_sheet.entries {
+            if other.child.key == entry.child.key { keeps_all_of(entry, other) }
+          }
+        }
+      }
+    }
+  } by {
+    entries_are_kept(lines, longer, date)
+  }
+}
+
+// An `also` line changes nothing on other dates, or for a child whom it doesn't reach. Any such
+// lines may be added, removed or rewritten, so long as both files get sheets.
+pub proof fn other_additions_change_nothing(
+  lines: [Content],
+  edited: [Content],
+  child: Str,
+  date: Date,
+) {
+  require differ_only_in_additions(lines, edited)
+  require every line in lines { edited.has(line) or passes_by(line, child, date, lines) }
+  require every line in edited { lines.has(line) or passes_by(line, child, date, edited) }
+  claim if prepare(lines, date) returns these and prepare(edited, date) returns those {
+    every sheet in these {
+      every other_sheet in those {
+        every entry in sheet.entries {
+          every other in other_sheet.entries {
+            if entry.child.key == child and other.child.key == child {
+              keeps_all_of(entry, other) and keeps_all_of(other, entry)
+            }
+          }
+        }
+      }
+    }
+  } by {
+    entries_are_kept(lines, edited, date)
+    entries_are_kept(edited, lines, date)
+  }
+}
+
+spec fn differ_only_in_additions(lines: [Content], edited: [Content]) -> Bool {
+  (every line in lines { line is :statement(:addition(..)) or edited.has(line) })
+    and every line in edited { line is :statement(:addition(..)) or lines.has(line) }
+}
+
+// The line is an addition that's for other dates, or names neither the child nor their family.
+spec fn passes_by(line: Content, child: Str, date: Date, lines: [Content]) -> Bool {
+  line is :statement(:addition(subject, periods, _))
+    and (not meaning.has_date(periods, date)
+      or (subject.key != child and not meaning.lists(lines, subject.key, child)))
+}
+
+// Everyone in `entry` is in `other` too, under the same label. Any newcomer is an added adult.
+spec fn keeps_all_of(entry: Entry, other: Entry) -> Bool {
+  other.has_exception == entry.has_exception and every adult: Text {
+    has_adult(other.prohibited, adult) == has_adult(entry.prohibited, adult)
+      and if has_adult(entry.allowed, adult) {
+        has_adult(other.allowed, adult)
+          and has_adult(other.added, adult) == has_adult(entry.added, adult)
+      } else {
+        has_adult(other.allowed, adult) == has_adult(other.added, adult)
+      }
+  }
+}
+
 pub spec fn respects_prohibitions(entry: Entry, lines: [Content]) -> Bool {
   every line in lines {
     if line is :statement(:prohibition(child, barred)) and child.key == entry.child.key {
