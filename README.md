@@ -37,6 +37,12 @@ A `family:` line lets a rule be written once for brothers and sisters:
     family: Doyle family | Sam Doyle, Ada Doyle
     never: Doyle family | Rick Doyle
 
+An `also:` line adds adults on particular dates, beside whoever may take the child already:
+
+    also: Mia Chen | 2027-01-14 | Tom Reed
+
+They're labeled "Also today", so that the teacher notices a new face. A prohibition still overrides it.
+
 There's a warning for each child whom nobody may take. After those comes one for each prohibition
 that may have been left off, where an adult may take one child that day but is prohibited for another
 who shares a family with them. That can be right for half-siblings, so the sheets are still printed.
@@ -57,7 +63,8 @@ prohibition, so to lift one, delete its line.
   same declared adult.
 - **A file that was cut short.** If what's left makes sense, it gets sheets, without any prohibitions
   or family members that were cut off.
-- **A `weekly:` or `only:` line that has run onto the end of a comment.** It's ignored with the comment.
+- **A `weekly:`, `only:` or `also:` line that has run onto the end of a comment.** It's ignored with
+  the comment.
 
 ## What's proved
 These hold for every file and date, in any run that doesn't crash or run out of memory.
@@ -74,8 +81,14 @@ These hold for every file and date, in any run that doesn't crash or run out of 
 - Nor does it allow one whose name and note hold every word of such an adult's name.
 - The adults allowed are exactly those on the child's own `only:` line for that date, or if there's
   none those on a family's, or failing that those on all the `weekly:` lines for that day that reach
-  the child, less anyone prohibited. The adults listed as prohibited are exactly those on the `never:`
-  lines that reach the child. Each has a declared name and note.
+  the child, plus those on every `also:` line for that date that reaches the child, less anyone
+  prohibited. Those marked as added are exactly the ones who wouldn't be allowed without the `also:`
+  lines. The adults listed as prohibited are exactly those on the `never:` lines that reach the
+  child. Each has a declared name and note.
+- Writing more `also:` lines never takes a child or an adult off a sheet, or changes which list an
+  adult is in, so long as the file is still accepted.
+- Nor does an `also:` line change who's allowed, added or prohibited on another date, or for a child
+  whom it doesn't reach. It never changes whether a child has an exception.
 - Adding, removing or changing a family's lines never changes who may take a child whom it doesn't
   list, so long as the file is still accepted.
 - A prohibition that may have been left off is found just when an adult is allowed for one child and
@@ -90,7 +103,8 @@ These hold for every file and date, in any run that doesn't crash or run out of 
 - Each child's entry begins once, and all of it is on the sheet's pages. Whatever is placed below a
   child's name belongs to that child, on a continued page too.
 - An entry has the warning just when nobody may take the child, and "Change today" just when the
-  child has an exception.
+  child has an exception. An allowed adult is under "Also today" if they're marked as added, and
+  otherwise under "May go with".
 - Apart from its help, the command writes only the sheets to standard output. The sheets of a file
   that's accepted are written once, and the exit code is 0 just when that worked.
 
@@ -116,6 +130,7 @@ The tests also compare the printed sheets with a simple model's on generated fil
 built program on a file of 40 MB, and on a school of 20,000 children, with and without families,
 which takes under a second. Each adult in a child's rules is compared with each who's prohibited for
 that child, so one child with 10,000 of both takes about five seconds. A family's line costs as much
-as one for each child, so a family of 20,000 with 200 exceptions takes about 20 seconds and 2 GB.
+as one for each child, so a family of 20,000 with 200 exceptions takes about 20 seconds and 2 GB. With
+200 adults added on one day, it takes about 13 seconds and 3 GB.
 
 That every adult in a rule has been declared is checked again at run time, as the rule is looked up.
