@@ -110,6 +110,7 @@ fn all_parts(entries: [Entry], room: Int) -> List<Part> {
 
   var parts = List<Part>()
   for index, entry in entries {
+    // The parts so far show all of the entries so far.
     invariant shows_nothing_else(parts, entries) and shows_everything(parts, entries[..index])
 
     own = parts_of(entry, room)

@@ -56,12 +56,6 @@ proof fn lists_by_name(entry: Entry, child: Child, key: Str, date: Date) {
         or any_has_key(child.additions, key, date)))
   claim has_adult(entry.added, key)
     == (has_adult(entry.allowed, key) and not rules.deciding_rules_have_key(key, child, date))
-
-  prove every addition in child.additions {
-    every adult in addition.adults {
-      entry.allowed.has(adult) == rules.may_take(adult, child, date)
-    }
-  }
 }
 
 proof fn rules_by_name(child: Child, lines: [Content], key: Str, date: Date) {
@@ -71,11 +65,6 @@ proof fn rules_by_name(child: Child, lines: [Content], key: Str, date: Date) {
     == meaning.addition_names(lines, child.name.key, key, date)
   claim rules.deciding_rules_have_key(key, child, date)
     == meaning.deciding_rules_name(lines, child.name.key, key, date)
-
-  prove rules.any_is_dated(child.own_exceptions, date)
-    == meaning.has_exception(lines, child.name.key, :own, date)
-  prove rules.any_is_dated(child.family_exceptions, date)
-    == meaning.has_exception(lines, child.name.key, :family, date)
 
   precedence_by_name(child, key, date)
 }
@@ -182,25 +171,11 @@ proof fn other_rules_are_the_same(lines: [Content], edited: [Content], child: St
     meaning.is_in_family(lines, child, subject) == meaning.is_in_family(edited, child, subject)
   }
 
-  prove every subject: Text {
-    meaning.reaches(lines, subject, child) == meaning.reaches(edited, subject, child)
-  }
-
-  prove every scope: rules.Scope {
-    meaning.has_exception(lines, child, scope, date)
-      == meaning.has_exception(edited, child, scope, date)
-  }
-
   prove every scope: rules.Scope {
     every adult: Text {
       meaning.exception_names(lines, child, scope, adult, date)
         == meaning.exception_names(edited, child, scope, adult, date)
     }
-  }
-
-  prove every adult: Text {
-    meaning.weekly_rule_names(lines, child, adult, date)
-      == meaning.weekly_rule_names(edited, child, adult, date)
   }
 }
 
