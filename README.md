@@ -75,38 +75,51 @@ These hold for every file and date, in any run that doesn't crash or run out of 
 - The sheets come from the whole of the file that was named, and are for the date that was given.
 - Every line goes through the parser, and it skips only blank lines and comments.
 
-**From the parsed lines to each sheet's lists**
-- No sheet allows an adult whom a `never:` line bars from that child, or from a family that lists
-  the child.
-- Nor does it allow one whose name and note hold every word of such an adult's name.
-- The adults allowed are exactly those on the child's own `only:` line for that date, or if there's
-  none those on a family's, or failing that those on all the `weekly:` lines for that day that reach
-  the child, plus those on every `also:` line for that date that reaches the child, less anyone
-  prohibited. Those marked as added are exactly the ones who wouldn't be allowed without the `also:`
-  lines. The adults listed as prohibited are exactly those on the `never:` lines that reach the
-  child. Each has a declared name and note.
-- Writing more `also:` lines never takes a child or an adult off a sheet, or changes which list an
-  adult is in, so long as the file is still accepted.
-- Nor does an `also:` line change who's allowed, added or prohibited on another date, or for a child
+**From the parsed lines to each child's lists**
+
+A line *reaches* a child if it names the child, or a family that lists them.
+- An adult is never allowed for a child if a `never:` line that reaches the child names them.
+- Nor is one whose name and note hold every word of that prohibited adult's name.
+- The first of these that applies decides the day:
+  1. the child's own `only:` line for that date
+  2. an `only:` line for that date for one of the child's families
+  3. all the `weekly:` lines for that day that reach the child
+- The adults allowed are exactly those on the deciding lines and on that date's `also:` lines that
+  reach the child, less anyone prohibited. One is marked as added just when no deciding line names them.
+- The adults listed as prohibited are exactly those on the `never:` lines that reach the child.
+- Every adult who's listed has the name and note of an `adult:` line.
+- Each classroom has one sheet. Every child is on their classroom's sheet once, and on no other.
+- A prohibition that may have been left off is found just when an adult is allowed for one child and
+  prohibited for another, and some family lists both. Each is found once.
+
+**When the file is edited, and still gets sheets**
+- Writing more `also:` lines never takes a child or an adult off a sheet, or moves an adult to another
+  list.
+- An `also:` line doesn't change who's allowed, added or prohibited on another date, or for a child
   whom it doesn't reach. It never changes whether a child has an exception.
 - Adding, removing or changing a family's lines never changes who may take a child whom it doesn't
-  list, so long as the file is still accepted.
-- A prohibition that may have been left off is found just when an adult is allowed for one child and
-  prohibited for another, and some family lists both. Each is found once. Printing it is only tested.
-- Each classroom has one sheet. Every child is on their classroom's sheet once, and on no other.
-- A file is refused just when it has no classroom, or a line is rejected by the parser, uses an
-  undeclared name, lists a family as a child, repeats a name, clashes with an earlier exception or
-  names an adult who could be taken for a prohibited one. A mistake is recorded for each such line,
-  and for no other.
+  list.
+
+**Which files are refused**
+- A file is refused just when it has no classroom, or has a line that:
+  - is rejected by the parser
+  - uses an undeclared name, declares a name again, or lists a family as a child
+  - clashes with an earlier exception
+  - names an adult who could be taken for a prohibited one, by rule 4 of
+    [GRAMMAR.md](GRAMMAR.md#the-whole-file)
+- A mistake is recorded for each such line, and for no other.
 
 **From the lists to the pages**
-- Each child's entry begins once, and all of it is on the sheet's pages. Whatever is placed below a
-  child's name belongs to that child, on a continued page too.
-- An entry has the warning just when nobody may take the child, and "Change today" just when the
-  child has an exception. An allowed adult is under "Also today" if they're marked as added, and
-  otherwise under "May go with".
-- Apart from its help, the command writes only the sheets to standard output. The sheets of a file
-  that's accepted are written once, and the exit code is 0 just when that worked.
+
+These say what's given a place on a page. Turning that into text, labels included, is only tested.
+- Each child's entry begins once, and all of it is placed on the sheet's pages. Whatever is placed
+  below a child's name belongs to that child, on a continued page too.
+- An entry has a place for each adult on the child's lists, and for no other. It has one for the
+  warning just when nobody may take the child, and for "Change today" just when they have an exception.
+
+**Printing**
+- Apart from its help, the command writes only the sheets to standard output.
+- The sheets of a file that's accepted are written once, and the exit code is 0 just when that worked.
 
 ## What's only tested
 - **That the parser reads a line as GRAMMAR.md says.** It's compared with a second parser on
@@ -119,11 +132,12 @@ These hold for every file and date, in any run that doesn't crash or run out of 
   to bar one declared name, and it's only tested that a look-alike can't be declared beside it.
 - **How a name or a note is split into words,** and which words match. The proofs take that from
   src/names.stet too.
-- **The words on the page.** The proofs don't say how one name, label or header is worded or wrapped,
-  or how long a page is, and the claim on joining the pages only repeats its code. Generated pages
-  are read back one at a time, and compared with the lists.
+- **The words on the page.** That includes which label an adult is printed under (NEVER WITH, "May go
+  with" or "Also today"), the text of names, warnings and headers, and a page's size. The claim on
+  joining the pages only repeats its code. Generated pages are read back one at a time, and compared
+  with the lists.
 - **What goes to standard error:** the mistakes' text and line numbers, which child a mistake names,
-  and the warnings.
+  and the warnings, including that a left-off prohibition is printed once it's found.
 - **The order** of sheets, children, adults and warnings, and that an adult is shown just once for a child.
 
 The tests also compare the printed sheets with a simple model's on generated files. Scripts run the
