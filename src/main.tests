@@ -743,6 +743,34 @@ test "an addition can't name someone who could be taken for a prohibited adult" 
   with_tool(() => expect_refusal(file, line_number: 12))
 }
 
+test "a prohibition can't land on a child's namesake, or a family's" with scenarios {
+  with_tool(() => {
+    expect_refusal(
+      """
+        class: Room 4
+        class: Room 5
+        child: Sam Doyle | Room 4
+        child: Sam Doyle (Room 5) | Room 5
+        adult: Rick Doyle
+        weekly: Sam Doyle (Room 5) | Tue | Rick Doyle
+        never: Sam Doyle | Rick Doyle
+        """,
+      line_number: 4,
+    )
+    expect_refusal(
+      sam + """
+        child: Kit Doyle | Room 4
+        family: Doyle family 2 | Kit Doyle
+        family: Family DOYLE | Sam Doyle
+        adult: Rick Doyle
+        weekly: Doyle family 2 | Tue | Rick Doyle
+        never: Family Doyle | Rick Doyle
+        """,
+      line_number: 5,
+    )
+  })
+}
+
 test "an empty file isn't taken for an empty school" with scenarios {
   with_tool(() => {
     write_file("empty.txt", each("", "# Nothing yet\n"))
