@@ -105,14 +105,15 @@ pub spec fn addition_names(lines: [Content], child: Str, adult: Str, date: Date)
   }
 }
 
-// The line can't be understood, or it breaks one of rules 1 to 4 in "The whole file".
+// The line can't be understood, or it breaks one of rules 1 to 5 in "The whole file".
 pub spec fn is_mistaken(lines: [Content], index: Int) -> Bool {
   0 <= index < lines.size
     and (lines[index] is :unreadable(_)
       or has_unknown_name(lines[index], lines)
       or repeats_a_name(lines, index)
       or repeats_a_date(lines, index)
-      or has_confusing_name(lines[index], lines))
+      or has_confusing_name(lines[index], lines)
+      or nests_a_name(lines, index))
 }
 
 pub spec fn has_unknown_name(line: Content, lines: [Content]) -> Bool {
@@ -224,6 +225,28 @@ pub spec fn could_be_taken_for(adult: Adult, barred: Adult) -> Bool {
   (every word in words_of(barred.name.text) {
     words_of(adult.name.text).has(word) or words_of(adult.note).has(word)
   }) or every word in words_of(adult.name.text) { words_of(barred.name.text).has(word) }
+}
+
+pub spec fn nests_a_name(lines: [Content], index: Int) -> Bool {
+  opaque
+  0 <= index < lines.size
+    and any earlier in 0..index { declare_nested_names(lines[earlier], lines[index]) }
+}
+
+// A child isn't compared with a family.
+pub spec fn declare_nested_names(first: Content, second: Content) -> Bool {
+  match (first, second) {
+    (:statement(:child(a, _)), :statement(:child(b, _))) => are_nested(a, b)
+    (:statement(:family(a, _)), :statement(:family(b, _))) => are_nested(a, b)
+    else => false
+  }
+}
+
+// One name has every word of the other.
+pub spec fn are_nested(a: Name, b: Name) -> Bool {
+  opaque
+  (every word in words_of(a.text) { words_of(b.text).has(word) })
+    or every word in words_of(b.text) { words_of(a.text).has(word) }
 }
 
 pub spec fn enrolls(lines: [Content], child: Name, classroom: Str) -> Bool {

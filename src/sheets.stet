@@ -53,6 +53,13 @@ pub fn prepare(lines: [Content], date: Date) -> List<Sheet> {
     }
   }
 
+  // No rule can land on a namesake, since a child's or a family's name never fits another too.
+  claim if succeeds {
+    every i, one in lines {
+      every j, other in lines { i == j or not could_mean(one, other) }
+    }
+  }
+
   // Each entry shows just what the file's lines say of that child on this date.
   claim if succeeds {
     every sheet in result {
@@ -107,6 +114,18 @@ pub fn prepare(lines: [Content], date: Date) -> List<Sheet> {
   }
 
   prepared
+}
+
+// Someone who wrote the name that one line declares could have meant whom the other declares.
+spec fn could_mean(one: Content, other: Content) -> Bool {
+  match (one, other) {
+    (:statement(:child(written, _)), :statement(:child(meant, _)))
+      | (
+        :statement(:family(written, _)),
+        :statement(:family(meant, _)),
+      ) => every word in names.words_of(written.text) { names.words_of(meant.text).has(word) }
+    else => false
+  }
 }
 
 // A family's lines never change who may take a child whom it doesn't list. Any of them may be
