@@ -90,7 +90,8 @@ children and families, and one for adults. So a child or a family may share a na
    family can only list children, and never another family.
 2. No two declarations in one set may have the same letters and digits, ignoring case and accents.
    Otherwise `José García` could be prohibited and still be allowed as `Jose Garcia`. Tell
-   namesakes apart by adding to the name, as in `Sam Lee (aunt)`. For this rule:
+   namesakes apart by adding to the name, as in `Sam Lee (aunt)`, or for two children or two
+   families, to both names (rule 5). For this rule:
    - đ, ð, ħ, ı, ł, ø and ŧ count as d, d, h, i, l, o and t with an accent.
    - A form such as Ｓ, ² or ™ counts as the letters or digits that it stands for.
    - The vowel points of Arabic, Hebrew and Syriac count as accents. The marks of scripts such as
@@ -117,6 +118,10 @@ children and families, and one for adults. So a child or a family may share a na
 
    To put it right, prohibit both, reword the note, or give each name a word that the other lacks,
    as in `Rick Doyle Sr` and `Rick Doyle Jr`.
-5. There has to be at least one classroom.
+5. No child's name may have every word of another child's, in any order, and no family's every word
+   of another family's. Otherwise a prohibition that's meant for `Sam Doyle (Room 5)` could land on
+   `Sam Doyle`. Words are as in rule 4, and a child isn't compared with a family. To put it right,
+   give each name a word that the other lacks, as in `Sam A. Doyle` and `Sam B. Doyle`.
+6. There has to be at least one classroom.
 
 A file that breaks anything on this page, even for a date long past, gets no sheets.

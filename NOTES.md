@@ -21,6 +21,8 @@ None.
 10. A family's lines never change who may take a child whom it doesn't list.
 11. An `also:` line never takes anyone off a sheet.
 12. An `also:` line changes nothing on other dates, or for a child whom it doesn't reach.
+13. No file gets sheets if one child's name has every word of another child's, or one family's of
+    another family's.
 
 Rules 11 and 12 are about files that get sheets. An `also:` line with a mistake stops them on every
 date, as any other line does. Naming someone who could be taken for a prohibited adult is one.
@@ -39,6 +41,9 @@ date, as any other line does. Naming someone who could be taken for a prohibited
   prohibited adult, gets a mistake for each child whom that affects.
 - An adult who could be taken for several prohibited ones is reported with the first of them. An
   undeclared name is only reported as unknown, and isn't compared until it's declared.
+- Where one child's or family's name has every word of another's, the later line gets one mistake,
+  which names any one such earlier line. A child or a family who's simply declared twice gets that
+  mistake too, since adding to just one name wouldn't put it right.
 - A name with no words, such as a lone ʻokina, could be taken for any other.
 - A child who has an exception that day, their own or a family's, is marked "Change today". An
   `also:` line doesn't mark them.

@@ -1,4 +1,4 @@
-// Keeps lists of things under the keys of names.
+// Keeps lists of things under words, or under the keys of names.
 import ./meaning
 import ./names { Name }
 
@@ -13,16 +13,28 @@ pub fn add_for_each<T: Equal + Copy>(edit by_key: Map<Text, List<T>>, named: [Na
     }
   }
 
-  for index, name in named {
+  add_under_each(edit by_key, named.map(name => name.key), item)
+}
+
+pub fn add_under_each<T: Equal + Copy>(edit by_key: Map<Text, List<T>>, keys: [Text], item: T) {
+  from item
+
+  claim every key: Text {
+    every other: T {
+      is_under(by_key, key, other)
+        == (is_under(old by_key, key, other) or (other == item and keys.has(key)))
+    }
+  }
+
+  for index, next in keys {
     invariant every key: Text {
       every other: T {
         is_under(by_key, key, other)
-          == (is_under(old by_key, key, other)
-            or (other == item and meaning.has_name(named[..index], key)))
+          == (is_under(old by_key, key, other) or (other == item and keys[..index].has(key)))
       }
     }
 
-    by_key.get_or_insert(name.key, []).push(item)
+    by_key.get_or_insert(next, []).push(item)
   }
 }
 

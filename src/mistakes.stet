@@ -9,6 +9,7 @@ import ./filing
 import ./grammar { Content, Statement, SyntaxError }
 import ./meaning { has_unknown_name }
 import ./names { Name }
+import ./roster { Listed, Roster }
 import ./rules { Period, Scope }
 
 pub table Role    | noun: Str         | keyword: Str {
@@ -31,6 +32,7 @@ pub type Problem =
   | unreadable(SyntaxError)
   | unknown(Mention, alike: Declaration?)
   | declared_again(earlier: Declaration)
+  | nested_name(earlier: Declaration)
   | overlap(date: Date, earlier_line_number: Int)
   | family_overlap(child: Name, date: Date, earlier_line_number: Int)
   // The child is named on a family's line.
@@ -45,6 +47,7 @@ pub fn Problem.message(self) -> Text {
     :unknown(used, some(alike)) => "there's no {used.role.noun} called \"{used.name.text}\". Did you mean \"{alike.name.text}\", on line {alike.line_number}?"
     :unknown(used, none) => "there's no {used.role.noun} called \"{used.name.text}\". Check the spelling, or add the missing {used.role.keyword}: line"
     :declared_again(earlier) => "line {earlier.line_number} already has the {earlier.role.noun} \"{earlier.name.text}\". Remove one, or if they're different, add something to one name"
+    :nested_name(earlier) => "line {earlier.line_number} already has the {earlier.role.noun} \"{earlier.name.text}\", and one name has every word of the other. Remove one, or if they're different, give each a word that the other lacks"
     :overlap(date, line_number) =>
       "line {line_number} is also an exception for this child on {date}. Give each date just one"
     :family_overlap(child, date, line_number) => "line {line_number} is also a family exception for \"{child.text}\" on {date}. Give each date just one"
@@ -68,7 +71,7 @@ pub fn find(lines: [Content]) -> List<Mistake> {
   claim are_all_of(result, lines)
 
   var mistakes = unreadable_lines(lines)
-    + repeats(lines)
+    + namesakes(lines)
     + unknown_names(lines)
     + overlaps(lines)
     + confusing_names(lines)
@@ -80,6 +83,16 @@ pub fn find(lines: [Content]) -> List<Mistake> {
     if meaning.has_confusing_name(lines[index], lines) { points_to(mistakes, index) }
   }
 
+  prove every index in 0..lines.size {
+    if meaning.nests_a_name(lines, index) { points_to(mistakes, index) }
+  }
+
+  prove every index in 0..lines.size {
+    if meaning.repeats_a_date(lines, index) { points_to(mistakes, index) }
+  }
+
+  prove every mistake in mistakes { meaning.is_mistaken(lines, mistake.line_number - 1) }
+  prove are_all_of(mistakes, lines)
   mistakes.sort_by(mistake => mistake.line_number)
   mistakes
 }
@@ -166,6 +179,52 @@ fn by_outline(lines: [Content]) -> Map<(Role, Text), Declaration> {
   }
 
   declarations
+}
+
+// A repeat's advice is to add to one name, which would leave a nested name still nested. So a line
+// that's both is only reported as nested.
+fn namesakes(lines: [Content]) -> List<Mistake> {
+  claim every index in 0..lines.size {
+    if meaning.repeats_a_name(lines, index) or meaning.nests_a_name(lines, index) {
+      points_to(result, index)
+    }
+  }
+
+  claim every mistake in result {
+    meaning.repeats_a_name(lines, mistake.line_number - 1)
+      or meaning.nests_a_name(lines, mistake.line_number - 1)
+  }
+
+  nested = nested_names(lines, :child) + nested_names(lines, :family)
+  reported = Set.of(nested.map(mistake => mistake.line_number))
+  nested + repeats(lines).filter(mistake => not reported.has(mistake.line_number))
+}
+
+fn nested_names(lines: [Content], role: Role) -> List<Mistake> {
+  claim every index in 0..lines.size {
+    if is_nested_as(role, lines, index) { points_to(result, index) }
+  }
+
+  claim every mistake in result { is_nested_as(role, lines, mistake.line_number - 1) }
+
+  var mistakes = List<Mistake>(), seen = Roster()
+  for index, line in lines {
+    invariant has_names(seen, role, lines, index)
+    invariant every at in 0..index {
+      if is_nested_as(role, lines, at) { points_to(mistakes, at) }
+    }
+
+    invariant every mistake in mistakes { is_nested_as(role, lines, mistake.line_number - 1) }
+
+    declared = declared_by(line) else continue
+    if declared.role != role { continue }
+    Listed { name, line_number } =
+      seen.add(Listed { name: declared.name, line_number: index + 1 }) else continue
+    problem = Problem.nested_name(Declaration { role, name, line_number })
+    mistakes.push(Mistake { line_number: index + 1, problem })
+  }
+
+  mistakes
 }
 
 fn repeats(lines: [Content]) -> List<Mistake> {

@@ -50,9 +50,74 @@ test "nobody can be declared twice, even with another spelling" {
   name = each("José García", "JOSÉ  GARCÍA", "Jose Garcia", "José-García")
   expect messages(["adult: {name}"])
     == ["6: line 4 already has the adult \"José García\". {advice}"]
-  expect messages(["child: mia | Room 4"]) == ["6: line 2 already has the child \"Mia\". {advice}"]
+  expect messages(["child: mia | Room 4"]) == [nested_message(6, 2, "child \"Mia\"")]
+  expect messages(["child: Mi-a | Room 4"]) == ["6: line 2 already has the child \"Mia\". {advice}"]
   expect messages(["class: Room4"]) == ["6: line 1 already has the classroom \"Room 4\". {advice}"]
   expect messages(["adult: José García (uncle)"]).is_empty()
+}
+
+fn nested_message(line_number: Int, earlier: Int, whom: Str) -> Text {
+  "{line_number}: line {earlier} already has the {whom}, and one name has every word of the other. Remove one, or if they're different, give each a word that the other lacks"
+}
+
+test "one child's name can't have every word of another's, nor one family's of another's" {
+  (keyword, rest) = each(("child", "Room 4"), ("family", "Mia"))
+  other = each("Sam Doyle (Room 5)", "DOYLE", "Doyle Sám", "Sam Sam D\u{3bf}yle")
+  lines = ["Sam Doyle", other].map(name => "{keyword}: {name} | {rest}")
+  expect messages([lines[0], lines[1]]) == [nested_message(7, 6, "{keyword} \"Sam Doyle\"")]
+  expect messages([lines[1], lines[0]]) == [nested_message(7, 6, "{keyword} \"{other}\"")]
+}
+
+test "a name with no words is nested with any other" {
+  (first, second) = each(("Chens", "\u{1c3}"), ("\u{1c3}", "Chens"))
+  expect messages(["family: {first} | Mia", "family: {second} | Leo"])
+    == [nested_message(7, 6, "family \"{first}\"")]
+}
+
+test "a word that the other lacks is enough, and a child isn't compared with a family" {
+  expect messages([
+    "child: Sam A. Doyle | Room 4",
+    "child: Sam B. Doyle | Room 4",
+    "child: Samuel A. Doyle | Room 4",
+    "family: Doyle | Sam A. Doyle",
+    "family: Mia and Leo | Mia, Leo",
+    "class: Room 4 annex",
+  ]).is_empty()
+}
+
+// There are few words, so that names often share them.
+type Word = sam | kit | doyle | chen | junior | room
+type Words = List<Word> where 1 <= it.size <= 4
+data Declared { is_family: Bool, words: Words }
+
+fn Declared.is_nested_with(self, other: Declared) -> Bool {
+  @is_family == other.is_family
+    and (@words.all(word => other.words.has(word)) or other.words.all(word => @words.has(word)))
+}
+
+test "each nested name gets one mistake, which names an earlier one" (drawn: List<Declared>) {
+  typed = drawn.map(one => Name(one.words.map(word => word.name).join(" ")))
+  lines = List.filled_by(drawn.size, index => {
+    name = typed[index]
+    Content.statement(
+      if drawn[index].is_family { :family(name, []) } else { :child(name, Name("A")) }
+    )
+  })
+
+  found = find(lines + [:statement(:classroom(Name("A")))])
+  for index, one in drawn {
+    own = found.filter(mistake => mistake.line_number == index + 1)
+    if drawn[..index].any(other => one.is_nested_with(other)) {
+      expect own[..] is [Mistake { problem: :nested_name(earlier), .. }]
+        and earlier.line_number <= index
+        and earlier.name == typed[earlier.line_number - 1]
+        and one.is_nested_with(drawn[earlier.line_number - 1])
+    } else if typed[..index].has(typed[index]) {
+      expect own[..] is [Mistake { problem: :declared_again(_), .. }]
+    } else {
+      expect own.is_empty()
+    }
+  }
 }
 
 test "two exceptions for a child can't share a date" {
@@ -167,7 +232,9 @@ test "a family lists declared children, and never a family" {
 test "a family shares its set of names with the children, but not with adults or classrooms" {
   advice = "Remove one, or if they're different, add something to one name"
   expect messages(["family: Mía | Leo"]) == ["6: line 2 already has the child \"Mia\". {advice}"]
-  later = each("family: Chens | Leo", "family: Chen's | Mia", "child: CHENS | Room 4")
+  expect messages(["family: Chens | Mia", "family: Chens | Leo"])
+    == [nested_message(7, 6, "family \"Chens\"")]
+  later = each("family: Chen's | Mia", "child: CHENS | Room 4")
   expect messages(["family: Chens | Mia", later])
     == ["7: line 6 already has the family \"Chens\". {advice}"]
   expect messages(["family: Al | Mia", "family: Room 4 | Mia, Leo"]).is_empty()

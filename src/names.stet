@@ -39,6 +39,8 @@ pub fn Name.outline(self) -> Text { @plain_spelling().chars.map(c => "{look_alik
 
 // The whole runs of letters and digits in a name or a note, each spelled as in an outline.
 pub fn words_of(text: Str) -> List<Text> {
+  claim every word in result { not word.is_empty() }
+
   var words = List<Text>(), word = ""
   for c in Name(text).decomposed().chars {
     if is_spelling(c) {

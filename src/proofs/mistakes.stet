@@ -21,6 +21,33 @@ spec fn has_first_declarations(
     }
 }
 
+// The roster holds the names that the lines before `end` declare in this role, and no others.
+spec fn has_names(seen: Roster, role: Role, lines: [Content], end: Int) -> Bool {
+  0 <= end <= lines.size
+    and (every listed: Listed {
+      if seen.has(listed) {
+        1 <= listed.line_number <= end
+          and name_as(role, lines[listed.line_number - 1]) == listed.name
+      }
+    })
+    and every index in 0..end {
+      if name_as(role, lines[index]) is some(name) {
+        any listed: Listed { seen.has(listed) and listed.name == name }
+      }
+    }
+}
+
+spec fn name_as(role: Role, line: Content) -> Name? {
+  if declared_by(line) is some(declared) and declared.role == role { declared.name } else { none }
+}
+
+spec fn is_nested_as(role: Role, lines: [Content], index: Int) -> Bool {
+  opaque
+  0 <= index < lines.size and name_as(role, lines[index]) is some(name) and any at in 0..index {
+    name_as(role, lines[at]) is some(earlier) and meaning.are_nested(earlier, name)
+  }
+}
+
 proof fn used_names_are_complete(line: Content, lines: [Content]) {
   claim has_unknown_name(line, lines)
     == any used in used_by(line) { not is_declared(used.role, used.name.key, lines) }
