@@ -262,6 +262,19 @@ test "a prohibition that has run onto the end of a comment stops the sheets" wit
   with_tool(() => expect_refusal("{start}{comment} Sam Doyle | Rick Doyle\n", line_number: 5))
 }
 
+// The lines that follow these begin at line 6.
+const sam_with_ana = sam + "adult: Ana\nadult: Jo\nweekly: Sam Doyle | Tue | Ana\n"
+
+test "an exception or a child that has run onto a comment stops the sheets" with scenarios {
+  line = each(
+    "# Ana is awayonly: Sam Doyle | 2027-01-12 | Jo",
+    "# New pupilchild: Mia Chen | Room 4",
+    "# also: Sam Doyle | 2027-01-12 | JoChild : Mia Chen | Room 4",
+  )
+
+  with_tool(() => expect_refusal("{sam_with_ana}{line}\n", line_number: 6))
+}
+
 test "other comments are ignored, even if they say never or hold another rule" with scenarios {
   file = sam + """
     adult: Ana Doyle | mother
