@@ -227,10 +227,18 @@ fn Reference.statement(edit self, line: Str) -> Statement {
   }
 }
 
+const switchable: [Str; 5] = ["child", "family", "weekly", "only", "also"]
+
 fn Reference.comment(edit self) {
+  while @skip("#") {}
+  if @tokens.first() is some(first) and switchable.any(keyword => first.lower_ascii() == keyword) {
+    _ = @tokens.remove(0)
+  }
+
   while not @tokens.is_empty() {
     word = @tokens.remove(0).lower_ascii()
-    if word.ends_with("never") and @tokens.first() == ":" and @tokens.has("|") { fail Rejected {} }
+    is_keyword = word.ends_with("never") or switchable.any(keyword => word.ends_with(keyword))
+    if is_keyword and @tokens.first() == ":" and @tokens.has("|") { fail Rejected {} }
   }
 }
 
@@ -359,6 +367,8 @@ test "the parser agrees with a second one on every single slip in a comment" {
     "#~ ~Order~ ~never~ ~:~Mia~|~Al",
     "#~Mia~|~never~:~Al~:~Bo",
     "#~never~ ~mind~:~only~:~Mia~|~Al~|~never~:",
+    "#~ ~#~only~:~Mia~|~Al~:~Bo~|",
+    "#~Al~ ~:~Mia~|~Bo",
   )
 
   for line in with_each_slip(sample) { expect_parsers_to_agree(line) }
@@ -380,6 +390,32 @@ test "no line that's read as a prohibition can hide at the end of any comment" (
   comment = "#{start.map(piece => pieces[piece]).join("")}{text}"
   for line in with_each_slip("NeVeR~:~Mia~|~Al") {
     if is_prohibition(line) { expect is_rejected(comment + line) }
+  }
+}
+
+// The well-formed child, family and rule lines that are within one slip of a sample.
+fn lines_that_matter(sample: Str) -> List<Text> {
+  with_each_slip(sample).filter(line => {
+    statement = parse_line(line) catch _ { return false }
+    statement is some(found) and found is not :classroom(_) | :adult(_)
+  })
+}
+
+test "no child, family or rule can hide after any comment's text" (
+  start: List<PieceIndex>,
+  text: Text,
+  sample: SampleIndex,
+) {
+  comment = "#{start.map(piece => pieces[piece]).join("")}{text}"
+  if comment.chars.all(c => c == '#' or c.is_space()) { return }
+  for line in lines_that_matter(samples[sample]) { expect is_rejected(comment + line) }
+}
+
+test "hashes and spaces in front switch off any of those but a prohibition" {
+  for line in samples.flat_map(lines_that_matter) {
+    for start in ["#", " ## ", "#\t#\u{a0}#\u{3000}"] {
+      expect is_rejected(start + line) == is_prohibition(line)
+    }
   }
 }
 
