@@ -69,10 +69,12 @@ dates     = date [ "to" date ] { "," date [ "to" date ] }
 ```
 
 - Spaces (tabs and Unicode's other spaces too) may surround any part, and have to surround `to`.
-- The quoted words, the days and the `never` in a comment may be in upper or lower case.
-- A **comment** is any text that doesn't hold `never`, even at the end of another word, then any
-  spaces, a colon, and somewhere later a `|`. That could be a prohibition whose line break was
-  deleted. So to lift a prohibition, delete its line. A `#` in front does switch off any other rule.
+- The quoted words, even in a comment, and the days may be in upper or lower case.
+- A **comment** is any text that doesn't hold `never`, `child`, `family`, `weekly`, `only` or `also`,
+  even at the end of another word, then any spaces, a colon, and somewhere later a `|`. That could be
+  a line whose line break was deleted. Apart from `never`, such a word doesn't count if only `#` signs
+  and spaces come before it. So a `#` in front switches off any line but a prohibition. To lift one of
+  those, delete its line.
 - A **day** is `Monday` to `Sunday`, or its first three letters.
 - A **date** is YYYY-MM-DD, and has to be in the calendar.
 - A range includes both ends, and can't run backward. The week begins on Monday.

@@ -15,7 +15,8 @@ None.
 6. The parser accepts just what GRAMMAR.md describes.
 7. No sheet allows a child to go with an adult whose name and note hold every word of the name of
    someone prohibited for that child.
-8. A well-formed prohibition that has run onto the end of a comment stops the sheets.
+8. A well-formed child, family or rule line that has run onto a comment's text stops the sheets. A
+   prohibition does even if the comment has only `#` signs and spaces.
 9. An adult who's prohibited for a family is never shown as allowed for any child in it, whatever
    else the file says.
 10. A family's lines never change who may take a child whom it doesn't list.

@@ -63,8 +63,8 @@ prohibition, so to lift one, delete its line.
   same declared adult.
 - **A file that was cut short.** If what's left makes sense, it gets sheets, without any prohibitions
   or family members that were cut off.
-- **A `weekly:`, `only:` or `also:` line that has run onto the end of a comment.** It's ignored with
-  the comment.
+- **A line that has run onto a comment of only `#` signs and spaces.** It counts as switched off, unless
+  it's a prohibition.
 
 ## What's proved
 These hold for every file and date, in any run that doesn't crash or run out of memory.
@@ -125,8 +125,8 @@ These say what's given a place on a page. Turning that into text, labels include
 - **That the parser reads a line as GRAMMAR.md says.** It's compared with a second parser on
   thousands of slightly damaged lines. Every character is tried in a comment, and every one-byte
   slip in a sample prohibition and a sample family.
-- **That a comment which holds a prohibition is refused.** Lines that parse as prohibitions are put
-  at the end of generated comments.
+- **That a comment which holds a child, a family or a rule is refused.** Lines that parse as those are
+  put at the end of generated comments.
 - **Which spellings match, and which are too alike to declare.** The proofs take both from
   src/names.stet, and they take dates and weekdays from Stet's library. So a prohibition is proved
   to bar one declared name, and it's only tested that a look-alike can't be declared beside it.

@@ -30,6 +30,7 @@ pub type SyntaxError =
   | not_utf8
   | control_character
   | prohibition_in_comment
+  | line_in_comment(Keyword)
   | unknown_keyword
   | second_colon
   | hash
@@ -46,6 +47,7 @@ pub fn SyntaxError.message(self) -> Text {
     :not_utf8 => "this isn't UTF-8 text. Save the file as plain text, with the encoding UTF-8"
     :control_character => "there's a hidden control character here. Type the line again"
     :prohibition_in_comment => "this comment holds a prohibition. Put the prohibition on its own line, or delete it if it has been lifted"
+    :line_in_comment(keyword) => "this comment holds \"{keyword.word}:\" and then a |, as if a line had run onto it. Start a new line there, or reword the comment"
     :unknown_keyword =>
       "a line has to begin with class:, child:, family:, adult:, weekly:, only:, also:, never: or #"
     :second_colon => "a line can have only one colon. Have two lines run together?"
@@ -117,16 +119,30 @@ fn parse_line(bytes: [u8]) -> Statement? {
   }
 
   text = unicode.trim(line)
-  if text.starts_with("#") and holds_prohibition(text) { fail SyntaxError.prohibition_in_comment }
+  if text.starts_with("#") { check_comment(text) }
   if text.is_empty() or text.starts_with("#") { return none }
   parse_statement(text)
 }
 
-// A deleted line break leaves no space before "never", so it may be the end of another word.
-fn holds_prohibition(comment: Str) -> Bool {
-  (before_bar, some(_)) = comment.cut_last('|') else return false
-  (heads, some(_)) = before_bar.cut_last(':') else return false
-  heads.split(':').any(head => unicode.trim(head).lower_ascii().ends_with(Keyword.prohibition.word))
+// Fails if a line may have run onto the comment. A deleted line break leaves no space before the
+// keyword, so it may be the end of another word.
+fn check_comment(comment: Str) {
+  text = unicode.trim_where(comment, c => c == '#' or c.is_space())
+  (before_bar, some(_)) = text.cut_last('|') else return
+  (before_colon, some(_)) = before_bar.cut_last(':') else return
+  heads = before_colon.split(':').map(head => unicode.trim(head).lower_ascii())
+  if heads.any(head => head.ends_with(Keyword.prohibition.word)) {
+    fail SyntaxError.prohibition_in_comment
+  }
+
+  for index, head in heads {
+    for keyword in [Keyword.child, :family, :weekly, :exception, :addition] {
+      is_switched_off = index == 0 and head == keyword.word
+      if head.ends_with(keyword.word) and not is_switched_off {
+        fail SyntaxError.line_in_comment(keyword)
+      }
+    }
+  }
 }
 
 fn parse_statement(text: Str) -> Statement {

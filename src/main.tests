@@ -90,6 +90,10 @@ test "each kind of unreadable line is explained, with its number and its text" w
       "# never: Sam Doyle | Rick Doyle",
       "this comment holds a prohibition. Put the prohibition on its own line, or delete it if it has been lifted",
     ),
+    (
+      "# Staff only: Sam | Ada",
+      "this comment holds \"only:\" and then a |, as if a line had run onto it. Start a new line there, or reword the comment",
+    ),
     ("never: Sam Doyle", "write this line as never: CHILD | ADULTS"),
     ("also: Sam Doyle | Ana Doyle", "write this line as also: CHILD | DATES | ADULTS"),
     ("family: Doyles", "write this line as family: FAMILY | CHILDREN"),
