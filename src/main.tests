@@ -788,6 +788,42 @@ test "a prohibition can't land on a child's namesake, or a family's" with scenar
   })
 }
 
+test "a mistyped year can't stretch a few days to more than a year" with scenarios {
+  line = "{each("also", "only")}: Sam Doyle | 2026-12-21 to 2027-12-{each(23, 22)} | Jo"
+  with_tool(() => expect_refusal("{sam_with_ana}{line}\n", line_number: 6))
+}
+
+test "names, comments and ranges that are just within the rules get sheets" with scenarios {
+  file = """
+    class: Room 4
+    child: Sam A. Doyle | Room 4
+    child: Sam B. Doyle | Room 4
+    family: Doyle | Sam A. Doyle
+    adult: Ana
+    adult: Jo
+    weekly: Doyle | Tue | Ana
+    # only: Sam A. Doyle | 2027-01-12 | nobody
+    ## child: Mia Chen | Room 4
+    # Staff only: keep this file private
+    also: Sam B. Doyle | 2026-12-21 to 2027-12-21, 2027-12-22 to 2028-06-30 | Jo
+    """
+
+  with_tool(() => {
+    write_file("good.txt", file)
+    expect run_command("good.txt 2027-01-12") == CommandResult {
+      stdout: room_4_header + """
+        Sam A. Doyle
+           May go with    Ana
+        ------------------------------------------------------------------------
+        Sam B. Doyle
+           Also today     Jo
+        ------------------------------------------------------------------------
+
+        """,
+    }
+  })
+}
+
 test "an empty file isn't taken for an empty school" with scenarios {
   with_tool(() => {
     write_file("empty.txt", each("", "# Nothing yet\n"))
