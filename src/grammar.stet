@@ -74,6 +74,13 @@ pub fn parse(file: [u8]) -> List<Content> {
   claim result.size == lines_of(file).size
   claim every index, line in lines_of(file) { is_parsed_as(line, result[index]) }
 
+  // No range of dates lasts more than a year.
+  claim every line in result {
+    if line is :statement(:exception(_, periods, _) | :addition(_, periods, _)) {
+      every period in periods { is_within_a_year(period) }
+    }
+  }
+
   split_lines(file).map(line => {
     statement = parse_line(line) catch e { return :unreadable(e) }
     if statement is some(found) { :statement(found) } else { :nothing }
@@ -86,6 +93,10 @@ spec fn is_parsed_as(line: [u8], content: Content) -> Bool {
     :statement(statement) => parse_line(line) returns some(found) and found == statement
     :unreadable(_) => parse_line(line) fails
   }
+}
+
+spec fn is_within_a_year(period: Period) -> Bool {
+  period.first.day_number() <= period.last.day_number() < period.first.day_number() + 366
 }
 
 spec fn lines_of(file: [u8]) -> [[u8]] {

@@ -103,6 +103,19 @@ test "dates" {
   expect parse_line("{keyword}: Mia | {backward} | Al") fails :backward_range(backward)
 }
 
+type Length = Int where 1 <= it <= 1500
+
+test "each range may cover up to 366 days, counting both ends" (start: u16, drawn: Length) {
+  first = Date.from_day_number(Int(start))
+  for length in [drawn, 366, 367] {
+    range = "{first} to {Date.from_day_number(Int(start) + length - 1)}"
+    for keyword in ["only", "also"] {
+      line = "{keyword}: Mia | 1960-01-01 to 1960-12-31, {range} | Al"
+      expect is_rejected(line) == (length > 366)
+    }
+  }
+}
+
 test "a file may have a byte order mark, CR LF, and no ending on its last line" {
   expected: List<Content> = [
     :statement(:classroom(Name("A"))),
@@ -182,7 +195,11 @@ const known_days: [Str; 7] = [
 const known_dates: [Str; 3] = ["2027-01-18", "2027-02-01", "2028-02-29"]
 
 fn Reference.periods(edit self) -> List<Period> {
-  @ranges(known_dates).map(((a, b)) => period(known_dates[a], known_dates[b]))
+  ranges = @ranges(known_dates)
+
+  // The last known date is more than 366 days after the others.
+  if ranges.any(((a, b)) => a < 2 and b == 2) { fail Rejected {} }
+  ranges.map(((a, b)) => period(known_dates[a], known_dates[b]))
 }
 
 fn Reference.statement(edit self, line: Str) -> Statement {
