@@ -78,6 +78,8 @@ dates     = date [ "to" date ] { "," date [ "to" date ] }
 - A **day** is `Monday` to `Sunday`, or its first three letters.
 - A **date** is YYYY-MM-DD, and has to be in the calendar.
 - A range includes both ends, and can't run backward. The week begins on Monday.
+- A range of dates can't cover more than 366 days, counting both ends, since its year may be mistyped.
+  Each range is measured alone, so write a longer stretch as several.
 - A **note** is any text that isn't empty and has no `|`, `:` or `#`.
 - A **name** has no `|`, `:`, `#` or comma, has at least one letter or digit, and isn't `nobody`.
   It matches another if they differ only in case, in the spaces around or the number of spaces

@@ -4,6 +4,9 @@ import unicode
 import ./names { Name }
 import ./rules { Adult, Period, Weekday }
 
+// A longer range of dates probably has a mistyped year.
+const max_range_days = 366
+
 // A rule's subject is a child or a family.
 pub type Statement =
   | classroom(Name)
@@ -41,6 +44,7 @@ pub type SyntaxError =
   | bad_day(Text)
   | bad_date(Text)
   | backward_range(Text)
+  | long_range(Text)
 
 pub fn SyntaxError.message(self) -> Text {
   match self {
@@ -59,6 +63,7 @@ pub fn SyntaxError.message(self) -> Text {
     :bad_day(text) => "\"{text}\" isn't a day or a range of days, such as Tue or Mon to Fri"
     :bad_date(text) => "\"{text}\" isn't a real date or a range of dates, such as 2027-01-18 or 2027-01-18 to 2027-01-22"
     :backward_range(text) => "\"{text}\" ends before it begins"
+    :long_range(text) => "\"{text}\" covers more than {max_range_days} days, so check the year, or write a longer stretch as several ranges"
   }
 }
 
@@ -223,6 +228,8 @@ fn parse_dates(text: Str) -> List<Period> {
     (first, last) =
       parse_range(range, word => Date.parse(word)) else fail SyntaxError.bad_date(range.trim())
     if last.is_before(first) { fail SyntaxError.backward_range(range.trim()) }
+    days = last.day_number() - first.day_number() + 1
+    if days > max_range_days { fail SyntaxError.long_range(range.trim()) }
     Period { first, last }
   })
 }

@@ -106,6 +106,10 @@ test "each kind of unreadable line is explained, with its number and its text" w
     ("weekly: A | Tues | B", "\"Tues\" isn't a day or a range of days, such as Tue or Mon to Fri"),
     ("weekly: A | Fri to Mon | B", "\"Fri to Mon\" ends before it begins"),
     (
+      "also: A | 2026-12-01, 2026-12-21 to 2027-12-23 | B",
+      "\"2026-12-21 to 2027-12-23\" covers more than 366 days, so check the year, or write a longer stretch as several ranges",
+    ),
+    (
       "only: A | 1/2 | B",
       "\"1/2\" isn't a real date or a range of dates, such as 2027-01-18 or 2027-01-18 to 2027-01-22",
     ),
