@@ -828,6 +828,31 @@ test "names, comments and ranges that are just within the rules get sheets" with
   })
 }
 
+test "a word that's too wide for a row carries on in the next" with scenarios {
+  file = sam + """
+    adult: 田中花子 | 祖母です。迎えが遅れる場合は必ず母親の携帯電話に連絡してください
+    adult: Ana | anastasia.featherstonehaugh-cholmondeley@pediatrics.riverside-general-hospital.example or call
+    weekly: Sam Doyle | Tue | 田中花子, Ana
+    """
+
+  with_tool(() => {
+    write_file("good.txt", file)
+    expect run_command("good.txt 2027-01-12") == CommandResult {
+      stdout: room_4_header + """
+        Sam Doyle
+           May go with    田中花子 -
+                          祖母です。迎えが遅れる場合は必ず母親の携帯電話に連絡し
+                          てください
+           May go with    Ana -
+                          anastasia.featherstonehaugh-cholmondeley@pediatrics.ri
+                          verside-general-hospital.example or call
+        ------------------------------------------------------------------------
+
+        """,
+    }
+  })
+}
+
 test "an empty file isn't taken for an empty school" with scenarios {
   with_tool(() => {
     write_file("empty.txt", each("", "# Nothing yet\n"))
