@@ -85,6 +85,120 @@ test "a name that's longer than a page is printed whole" {
   expect pages_for([entry(name, numbered_adults(1))])[0].count("Na") == 2000
 }
 
+// Each of these has to stay in one piece.
+table Letter | typed: Str                 | columns: Int {
+  plain      | "a"                        | 1
+  wide       | "祖"                       | 2
+  accented   | "e\u{323}\u{302}"          | 1
+  voiced     | "か\u{3099}"               | 2
+  hindi      | "कि"                       | 2
+  burmese    | "က\u{102c}"                | 2
+  korean     | "\u{1112}\u{1161}\u{11ab}" | 2
+  heart      | "❤\u{fe0f}"                | 2
+  flag       | "🇯🇵"                       | 2
+}
+
+type RunLength = Int where 1 <= it <= 80
+type Word = List<(Letter, RunLength)> where 1 <= it.size <= 3
+type Words = List<Word> where 1 <= it.size <= 4
+
+fn spelled(word: Word) -> List<Letter> {
+  word.flat_map(((letter, count)) => List.filled(count, letter))
+}
+
+// Places one letter at a time, as a typist would.
+fn typed_rows(words: Words, indent: Int) -> Rows {
+  margin = " ".repeat(indent)
+  var rows = Rows(), column = 72
+  for word in words {
+    letters = spelled(word)
+    if column + 1 + letters.sum(letter => letter.columns) <= 72 {
+      rows[rows.size - 1].add(" ")
+      column += 1
+    } else {
+      column = 72
+    }
+
+    for letter in letters {
+      if column + letter.columns > 72 {
+        rows.push(margin)
+        column = indent
+      }
+
+      rows[rows.size - 1].add(letter.typed)
+      column += letter.columns
+    }
+  }
+
+  rows
+}
+
+test "words of any length fill their rows, and no letter is parted from its accents" (
+  words: Words,
+) {
+  text = words.map(word => spelled(word).map(letter => letter.typed).join("")).join(" ")
+  for indent in [0, 14, 18] {
+    expect wrapped(" ".repeat(indent), text) == typed_rows(words, indent)
+  }
+}
+
+// These join up with their neighbors, so a run of them can make one letter that's wider than a row.
+const joiners: [Str; 14] = [
+  " ",
+  "क",
+  "क्",
+  "\u{93e}",
+  "\u{301}",
+  "\u{1100}",
+  "\u{d4e}",
+  "\u{e33}",
+  "❤",
+  "\u{fe0f}",
+  "\u{200d}",
+  "👩\u{200d}",
+  "❤\u{fe0f}\u{200d}",
+  "\u{1f3fb}",
+]
+
+type JoinerIndex = Int where 0 <= it < joiners.size
+type Runs = List<(JoinerIndex, RunLength)> where it.size <= 6
+
+fn beyond_ascii(text: Str) -> List<u8> { text.bytes.filter(byte => byte >= 0x80) }
+
+// Tries the text as a classroom, a child, an adult and a note.
+fn expect_to_fit(text: Str) {
+  for place in 0..4 {
+    var fields = List.filled(4, "A")
+    fields[place] = "A{text}"
+    adult = Adult { name: Name(fields[2]), note: fields[3] }
+    sheet = Sheet { classroom: Name(fields[0]), entries: [entry(fields[1], [adult])] }
+    output = render([sheet], tuesday)
+    expect output.lines().all(row => unicode.display_width(row) <= 72)
+    expect beyond_ascii(output) == beyond_ascii(text)
+  }
+}
+
+test "no row is wider than 72 columns, and nothing is cut short" (runs: Runs) {
+  expect_to_fit(runs.map(((joiner, count)) => joiners[joiner].repeat(count)).join(""))
+}
+
+test "even one letter that's wider than a row is made to fit" {
+  for start in ["", "क", "❤\u{fe0f}"] {
+    for joiner in joiners { expect_to_fit(start + joiner.repeat(80)) }
+  }
+
+  // A chain of consonants is broken before one of them, and not before its vowel.
+  expect wrapped("", "क्".repeat(71) + "कि") == ["क्".repeat(71), "कि"]
+}
+
+test "the rows of a broken word count toward the page's length" {
+  (columns, heights) = each((50 * 54, "56"), (50 * 54 + 1, "56 6"))
+  printed = pages_for([
+    entry("Mia", [Adult { name: Name("a".repeat(columns)) }, Adult { name: Name("Al") }]),
+  ])
+  expect printed.map(page => "{page.lines().size}").join(" ") == heights
+}
+
 // These sizes make names and notes wrap and entries run over several pages, but each one fits a
 // page.
 type WordCount = Int where 0 <= it <= 40
