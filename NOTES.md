@@ -24,6 +24,7 @@ None.
 12. An `also:` line changes nothing on other dates, or for a child whom it doesn't reach.
 13. No file gets sheets if one child's name has every word of another child's, or one family's of
     another family's.
+14. No row is wider than 72 columns, and nothing is cut short.
 
 Rules 11 and 12 are about files that get sheets. An `also:` line with a mistake stops them on every
 date, as any other line does. Naming someone who could be taken for a prohibited adult is one.
@@ -53,8 +54,10 @@ date, as any other line does. Naming someone who could be taken for a prohibited
   There's one for each adult and pair of children. They follow the other warnings, in the order of
   the `family` lines.
 - Weekends and holidays are days like any other.
-- A page is 72 columns by at most 56 lines. Nothing is ever cut short, so a word that's wider than a
-  page, or a name or note that's longer than one, runs over.
+- A page is at most 56 lines, unless one name or note is longer than a page, and so runs over.
+- A word that's too wide for a row of its own begins a new row, fills it, and carries on in the next
+  rows at the same indent, with no hyphen. Later words follow its last piece. A letter stays with its
+  accents, unless they alone make it wider than a row, since rule 14 comes first.
 - A child's entry is only split if it's longer than a page. The name is then repeated.
 
 ### Settled by the owner

@@ -1,10 +1,9 @@
 // Lays the sheets out as pages of plain text, with a form feed between pages.
 import time { Date }
-import unicode
-import unicode/wrapping
 import ./names { Name }
 import ./rules { Adult }
 import ./sheets { Entry, Sheet }
+import ./wrapping
 
 // A page of this size fits Letter or A4, with margins, at 10 characters and 6 lines to the inch.
 const page_width = 72
@@ -230,11 +229,10 @@ fn described(adult: Adult) -> Text {
 
 fn labeled(label: Str, text: Str) -> Rows { wrapped(label.pad_end(label_width), text) }
 
-// Later rows are indented past the prefix. A word that's wider than the page is left whole.
+// Later rows are indented past the prefix.
 fn wrapped(prefix: Str, text: Str) -> Rows {
-  width = F64(page_width - prefix.size)
   var rows = Rows()
-  for index, row in wrapping.at_spaces(text, width, word => F64(unicode.display_width(word))) {
+  for index, row in wrapping.rows_of(text, page_width - prefix.size) {
     rows.push(if index == 0 { "{prefix}{row}" } else { " ".repeat(prefix.size) + row })
   }
 

@@ -1,3 +1,4 @@
+import unicode
 import ./names { Name }
 
 const tuesday = Date { year: 2027, month: 1, day: 12 }
