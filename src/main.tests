@@ -853,6 +853,20 @@ test "a word that's too wide for a row carries on in the next" with scenarios {
   })
 }
 
+test "someone who writes no one is told to write nobody" with scenarios {
+  with_tool(() => {
+    write_file("bad.txt", "{sam_with_ana}only: Sam Doyle | 2027-01-12 | no one\n")
+    expect run_command("bad.txt 2027-01-12") == CommandResult {
+      exit_code: 1,
+      stderr: """
+        bad.txt:6: there's no adult called "no one". Check the spelling, or add the missing adult: line. To allow no one, write nobody
+            only: Sam Doyle | 2027-01-12 | no one
+        {refusal}
+        """,
+    }
+  })
+}
+
 test "an empty file isn't taken for an empty school" with scenarios {
   with_tool(() => {
     write_file("empty.txt", each("", "# Nothing yet\n"))
