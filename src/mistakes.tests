@@ -34,6 +34,17 @@ test "every kind of rule has to name known people" {
   ]
 }
 
+test "every unknown adult on an only: line is told of nobody, and no other mistake is" {
+  rule = each("weekly: Mya | Mon", "only: Mya | 1999-01-01", "also: Mya | 1999-01-01", "never: Mya")
+  adults = "{each("", "Al, ", "Bo, ")}{each("no one", "None", "no-body", "Jose Garcia", "Mia")}"
+  found = messages(["{rule} | {adults}"])
+  expect found.size == if adults.starts_with("Bo") { 3 } else { 2 }
+  for message in found {
+    is_due = rule.starts_with("only") and message.contains("there's no adult")
+    expect message.ends_with(" To allow no one, write nobody") == is_due
+  }
+}
+
 test "an unknown classroom doesn't make its child unknown" {
   expect messages(["child: Zoe | Room 44", "never: Zoe | Al"]) == [
     "6: there's no classroom called \"Room 44\". Check the spelling, or add the missing class: line",
