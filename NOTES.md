@@ -46,6 +46,7 @@ date, as any other line does. Naming someone who could be taken for a prohibited
 - Where one child's or family's name has every word of another's, the later line gets one mistake,
   which names any one such earlier line. A child or a family who's simply declared twice gets that
   mistake too, since adding to just one name wouldn't put it right.
+- The mistake for an unknown adult on an `only:` line also says "To allow no one, write nobody".
 - A name with no words, such as a lone ʻokina, could be taken for any other.
 - A child who has an exception that day, their own or a family's, is marked "Change today". An
   `also:` line doesn't mark them.

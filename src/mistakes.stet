@@ -30,7 +30,7 @@ pub data Declaration { role: Role, name: Name, line_number: Int }
 
 pub type Problem =
   | unreadable(SyntaxError)
-  | unknown(Mention, alike: Declaration?)
+  | unknown(Mention, alike: Declaration?, may_be_nobody: Bool)
   | declared_again(earlier: Declaration)
   | nested_name(earlier: Declaration)
   | overlap(date: Date, earlier_line_number: Int)
@@ -40,12 +40,20 @@ pub type Problem =
 
 pub data Mistake { line_number: Int, problem: Problem }
 
+const nobody_advice = "To allow no one, write nobody"
+
 pub fn Problem.message(self) -> Text {
   match self {
     :unreadable(error) => error.message()
-    :unknown(used, some(alike)) if used.role == :child and alike.role == :family => "there's no child called \"{used.name.text}\". Line {alike.line_number} has the family \"{alike.name.text}\", but a family can only list children"
-    :unknown(used, some(alike)) => "there's no {used.role.noun} called \"{used.name.text}\". Did you mean \"{alike.name.text}\", on line {alike.line_number}?"
-    :unknown(used, none) => "there's no {used.role.noun} called \"{used.name.text}\". Check the spelling, or add the missing {used.role.keyword}: line"
+    :unknown(used, some(alike), _) if used.role == :child and alike.role == :family => "there's no child called \"{used.name.text}\". Line {alike.line_number} has the family \"{alike.name.text}\", but a family can only list children"
+    :unknown(used, some(alike), may_be_nobody) => {
+      more = if may_be_nobody { " {nobody_advice}" } else { "" }
+      "there's no {used.role.noun} called \"{used.name.text}\". Did you mean \"{alike.name.text}\", on line {alike.line_number}?{more}"
+    }
+    :unknown(used, none, may_be_nobody) => {
+      more = if may_be_nobody { ". {nobody_advice}" } else { "" }
+      "there's no {used.role.noun} called \"{used.name.text}\". Check the spelling, or add the missing {used.role.keyword}: line{more}"
+    }
     :declared_again(earlier) => "line {earlier.line_number} already has the {earlier.role.noun} \"{earlier.name.text}\". Remove one, or if they're different, add something to one name"
     :nested_name(earlier) => "line {earlier.line_number} already has the {earlier.role.noun} \"{earlier.name.text}\", and one name has every word of the other. Remove one, or if they're different, give each a word that the other lacks"
     :overlap(date, line_number) =>
@@ -277,7 +285,8 @@ fn unknown_names(lines: [Content]) -> List<Mistake> {
     prove unknown.is_empty() != has_unknown_name(line, lines)
     mistakes.append(unknown.map(used => {
       alike = declarations.get((used.role.name_set(), used.name.outline()))
-      Mistake { line_number: index + 1, problem: :unknown(used, alike) }
+      may_be_nobody = used.role == :adult and line is :statement(:exception(..))
+      Mistake { line_number: index + 1, problem: :unknown(used, alike, may_be_nobody) }
     }))
   }
 

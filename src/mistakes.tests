@@ -25,10 +25,14 @@ test "a child may share a name with an adult, but can't stand in for one" {
   ]
 }
 
+fn unknown_adult_message(rule: Str, name: Str) -> Text {
+  more = if rule.starts_with("only") { ". To allow no one, write nobody" } else { "" }
+  "6: there's no adult called \"{name}\". Check the spelling, or add the missing adult: line{more}"
+}
+
 test "every kind of rule has to name known people" {
   rule = each("weekly: Mia | Mon", "only: Mia | 1999-01-01", "also: Mia | 1999-01-01", "never: Mia")
-  expect messages(["{rule} | Al, Bo"])
-    == ["6: there's no adult called \"Bo\". Check the spelling, or add the missing adult: line"]
+  expect messages(["{rule} | Al, Bo"]) == [unknown_adult_message(rule, "Bo")]
   expect messages(["{rule.replace("Mia", "Mya")} | Al"]) == [
     "6: there's no child or family called \"Mya\". Check the spelling, or add the missing child: or family: line",
   ]
@@ -262,5 +266,5 @@ test "a rule may name a family in place of a child, but not in place of an adult
   expect messages(["{rule} | Al", "family: Chen's | Mia"])
     == ["6: there's no child or family called \"Chens\". Did you mean \"Chen's\", on line 7?"]
   expect messages(["{rule} | Chens", "family: Chens | Mia"])
-    == ["6: there's no adult called \"Chens\". Check the spelling, or add the missing adult: line"]
+    == [unknown_adult_message(rule, "Chens")]
 }
