@@ -75,3 +75,6 @@ date, as any other line does. Naming someone who could be taken for a prohibited
 - The warning about a brother or sister is only for the same declared adult. So with `Rick Doyle`
   prohibited for Sam alone, `Rick Doyle (father)` may take Sam's sister with no warning. That
   remains a stated limit.
+- These are limits too, and README.md gives each: a prohibited name that has an extra word or is
+  only in its own note, a name with another word joined to it, a wrong year, and a mistyped line
+  that has run onto a comment.

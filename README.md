@@ -50,10 +50,21 @@ who shares a family with them. That can be right for half-siblings, so the sheet
     pickup: warning: Rick Doyle may take Ada Doyle today, but is prohibited for Sam Doyle
 
 A file is refused if a rule names someone who could be taken for an adult who's prohibited for that
-child, such as `Rick Doyle (father)` for `Rick Doyle`. It's also refused if a comment holds a
-prohibition, so to lift one, delete its line.
+child, such as `Rick Doyle (father)` for `Rick Doyle`. It's also refused if:
+- one child's name has every word of another's, as `Sam Doyle (Room 5)` has of `Sam Doyle`, or one
+  family's has of another family's. Give each a word that the other lacks.
+- a child, family or rule line has run onto a comment's text. A `#` in front still switches such a
+  line off, unless it's a prohibition. To lift one of those, delete its line.
+- a range of dates covers more than 366 days. Write a longer stretch as several ranges.
 
 ## What it doesn't notice
+- **A prohibited adult in another's name or note, if the prohibited name has an extra word, or their
+  real name is only in their own note.** Prohibiting `Rick A. Doyle` doesn't stop `Rick and Ana Doyle`,
+  and nor does prohibiting `Sam's father`, whose note is `Rick Doyle`. So declare a prohibited adult by
+  plain first and last name, with the rest in the note: `adult: Rick Doyle | Rick A. Doyle, father`.
+- **A prohibited name that has another word joined to it,** as in Arabic, Hebrew or Korean.
+- **A wrong year,** unless it makes a range too long or backward.
+- **A line that's both mistyped and run onto a comment.** It can be lost, even if it's a prohibition.
 - **Other spellings and nicknames.** The program knows people only by name. It takes Rick and Richard
   for two people, and Müller and Mueller too, and it doesn't find O'Neil in `ONeil (father)`, or a name
   in a note that has no spaces. So give each adult just one `adult:` line, put just one person on it,
@@ -74,6 +85,7 @@ These hold for every file and date, in any run that doesn't crash or run out of 
 - If the command line is good, the program goes on to read the file, whatever the date.
 - The sheets come from the whole of the file that was named, and are for the date that was given.
 - Every line goes through the parser, and it skips only blank lines and comments.
+- No range of dates that it accepts runs backward or covers more than 366 days.
 
 **From the parsed lines to each child's lists**
 
@@ -104,6 +116,8 @@ A line *reaches* a child if it names the child, or a family that lists them.
 - A file is refused just when it has no classroom, or has a line that:
   - is rejected by the parser
   - uses an undeclared name, declares a name again, or lists a family as a child
+  - declares a child whose name has every word of an earlier child's, or the other way round, and
+    likewise for two families
   - clashes with an earlier exception
   - names an adult who could be taken for a prohibited one, by rule 4 of
     [GRAMMAR.md](GRAMMAR.md#the-whole-file)
@@ -136,15 +150,18 @@ These say what's given a place on a page. Turning that into text, labels include
   with" or "Also today"), the text of names, warnings and headers, and a page's size. The claim on
   joining the pages only repeats its code. Generated pages are read back one at a time, and compared
   with the lists.
-- **What goes to standard error:** the mistakes' text and line numbers, which child a mistake names,
-  and the warnings, including that a left-off prohibition is printed once it's found.
+- **That no row is wider than 72 columns, and nothing is cut short.** Long words in several scripts are
+  tried in each kind of name and in notes. Their widths come from Stet's library.
+- **What goes to standard error:** the mistakes' text and line numbers, which child or earlier line a
+  mistake names, and the warnings, including that a left-off prohibition is printed once it's found.
 - **The order** of sheets, children, adults and warnings, and that an adult is shown just once for a child.
 
 The tests also compare the printed sheets with a simple model's on generated files. Scripts run the
 built program on a file of 40 MB, and on a school of 20,000 children, with and without families,
-which takes under a second. Each adult in a child's rules is compared with each who's prohibited for
-that child, so one child with 10,000 of both takes about five seconds. A family's line costs as much
-as one for each child, so a family of 20,000 with 200 exceptions takes about 20 seconds and 2 GB. With
-200 adults added on one day, it takes about 13 seconds and 3 GB.
+which takes under a second, or about two if all the names are made from the same 17 words. Each adult
+in a child's rules is compared with each who's prohibited for that child, so one child with 10,000 of
+both takes about five seconds. A family's line costs as much as one for each child, so a family of
+20,000 with 200 exceptions takes about 20 seconds and 2 GB. With 200 adults added on one day, it
+takes about 13 seconds and 3 GB.
 
 That every adult in a rule has been declared is checked again at run time, as the rule is looked up.
