@@ -54,11 +54,7 @@ pub fn prepare(lines: [Content], date: Date) -> List<Sheet> {
   }
 
   // No rule can land on a namesake, since a child's or a family's name never fits another too.
-  claim if succeeds {
-    every i, one in lines {
-      every j, other in lines { i == j or not could_mean(one, other) }
-    }
-  }
+  claim if succeeds { has_no_namesakes(lines) }
 
   // Each entry shows just what the file's lines say of that child on this date.
   claim if succeeds {
@@ -94,6 +90,7 @@ pub fn prepare(lines: [Content], date: Date) -> List<Sheet> {
   }
 
   School { classrooms, children } = school.build(lines)
+  proof no_name_could_mean_another(lines)
   prepared = classrooms.map(classroom => sheet_for(classroom, children, date))
 
   // This step makes the proofs much quicker.
@@ -114,6 +111,13 @@ pub fn prepare(lines: [Content], date: Date) -> List<Sheet> {
   }
 
   prepared
+}
+
+spec fn has_no_namesakes(lines: [Content]) -> Bool {
+  opaque
+  every i, one in lines {
+    every j, other in lines { i == j or not could_mean(one, other) }
+  }
 }
 
 // Someone who wrote the name that one line declares could have meant whom the other declares.

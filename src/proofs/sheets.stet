@@ -222,3 +222,13 @@ proof fn entries_are_kept(lines: [Content], edited: [Content], date: Date) {
     entry_is_kept(entry, other, lines, edited, date)
   }
 }
+
+// Whichever of the two lines is later would have been a mistake.
+proof fn no_name_could_mean_another(lines: [Content]) {
+  require every index in 0..lines.size { not meaning.nests_a_name(lines, index) }
+  claim has_no_namesakes(lines)
+
+  prove every i in 0..lines.size {
+    every j in 0..i { not meaning.declare_nested_names(lines[j], lines[i]) }
+  }
+}
