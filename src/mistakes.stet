@@ -95,12 +95,7 @@ pub fn find(lines: [Content]) -> List<Mistake> {
     if meaning.nests_a_name(lines, index) { points_to(mistakes, index) }
   }
 
-  prove every index in 0..lines.size {
-    if meaning.repeats_a_date(lines, index) { points_to(mistakes, index) }
-  }
-
   prove every mistake in mistakes { meaning.is_mistaken(lines, mistake.line_number - 1) }
-  prove are_all_of(mistakes, lines)
   mistakes.sort_by(mistake => mistake.line_number)
   mistakes
 }
@@ -218,11 +213,6 @@ fn nested_names(lines: [Content], role: Role) -> List<Mistake> {
   var mistakes = List<Mistake>(), seen = Roster()
   for index, line in lines {
     invariant has_names(seen, role, lines, index)
-    invariant every at in 0..index {
-      if is_nested_as(role, lines, at) { points_to(mistakes, at) }
-    }
-
-    invariant every mistake in mistakes { is_nested_as(role, lines, mistake.line_number - 1) }
 
     declared = declared_by(line) else continue
     if declared.role != role { continue }

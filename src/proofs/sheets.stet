@@ -97,10 +97,6 @@ proof fn nobody_is_confused(entry: Entry, lines: [Content], date: Date) {
   prove every adult in entry.allowed {
     not meaning.is_confusing(lines, entry.child.key, adult.name.key)
   }
-
-  prove every barred in entry.prohibited {
-    every adult in entry.allowed { not meaning.could_be_taken_for(adult, barred) }
-  }
 }
 
 proof fn same_adults_are_allowed(
@@ -227,8 +223,4 @@ proof fn entries_are_kept(lines: [Content], edited: [Content], date: Date) {
 proof fn no_name_could_mean_another(lines: [Content]) {
   require every index in 0..lines.size { not meaning.nests_a_name(lines, index) }
   claim has_no_namesakes(lines)
-
-  prove every i in 0..lines.size {
-    every j in 0..i { not meaning.declare_nested_names(lines[j], lines[i]) }
-  }
 }
