@@ -1,7 +1,6 @@
 import unicode
+import ./helpers { tuesday }
 import ./names { Name }
-
-const tuesday = Date { year: 2027, month: 1, day: 12 }
 
 fn entry(child: Str, allowed: [Adult]) -> Entry {
   Entry { child: Name(child), allowed, prohibited: [], has_exception: false }

@@ -1,5 +1,6 @@
 // These tests run the real main on a simulated machine.
 import server/scenarios { CommandResult, run_command, start_command, write_file }
+import ./helpers { tuesday }
 
 const example: [u8] = embed "../example/school.txt"
 const grammar_page: [u8] = embed "../GRAMMAR.md"
@@ -1174,7 +1175,6 @@ test "additions leave every other row in its place, and their adults follow in t
 
 // Returns false if the file is refused.
 fn allows_rick(file: [u8]) -> Bool {
-  tuesday = Date { year: 2027, month: 1, day: 12 }
   prepared = sheets.prepare(grammar.parse(file), tuesday) catch _ { return false }
   layout.render(prepared, tuesday).contains("May go with    Rick")
 }
@@ -1213,12 +1213,11 @@ test "no slip of one byte drops a child from a family whose prohibition they nee
 test "a damaged file is either refused or printed" (position: u16, damage: Text, cut: u8) {
   at = Int(position) % example.size
   file = concat([example[..at], damage, example[min(at + cut % 8, example.size)..]])
-  date = Date { year: 2027, month: 1, day: 12 }
-  prepared = sheets.prepare(grammar.parse(file), date) catch school.Refused(refused) {
+  prepared = sheets.prepare(grammar.parse(file), tuesday) catch school.Refused(refused) {
     expect not refused.mistakes.is_empty()
     expect refused.mistakes.all(mistake => 1 <= mistake.line_number <= file.split('\n').count())
     return
   }
 
-  expect layout.render(prepared, date).count("PICKUP SHEET") >= prepared.size
+  expect layout.render(prepared, tuesday).count("PICKUP SHEET") >= prepared.size
 }

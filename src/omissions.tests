@@ -1,4 +1,4 @@
-import time { Date }
+import ./helpers { tuesday }
 
 const people = """
   class: Owls
@@ -12,7 +12,7 @@ const people = """
 
 fn messages(typed: [Str]) -> List<Text> {
   lines = grammar.parse("{people}\n{typed.join("\n")}")
-  prepared = sheets.prepare(lines, Date { year: 2027, month: 1, day: 12 })
+  prepared = sheets.prepare(lines, tuesday)
   find(prepared, lines).map(omission => omission.message())
 }
 

@@ -1,4 +1,4 @@
-import time { Date }
+import ./helpers { tuesday }
 import ./rules { Period }
 
 test "each child gets their own rules, with the adults as they were declared" {
@@ -19,7 +19,7 @@ test "each child gets their own rules, with the adults as they were declared" {
   wei = Adult { name: Name("Wei"), note: "father" }
   rick = Adult { name: Name("Rick") }
   classroom = Name("Room 4")
-  date = Date { year: 2027, month: 1, day: 12 }
+  periods: List<Period> = [Period { first: tuesday, last: tuesday }]
   expect school == School {
     classrooms: [classroom],
     children: [
@@ -32,10 +32,8 @@ test "each child gets their own rules, with the adults as they were declared" {
       Child {
         name: Name("Leo"),
         classroom,
-        own_exceptions: [
-          DatedRule { periods: [Period { first: date, last: date }], adults: [rick] },
-        ],
-        additions: [DatedRule { periods: [Period { first: date, last: date }], adults: [wei] }],
+        own_exceptions: [DatedRule { periods, adults: [rick] }],
+        additions: [DatedRule { periods, adults: [wei] }],
       },
       Child { name: Name("Zoe"), classroom },
     ],

@@ -1,4 +1,4 @@
-const tuesday = Date { year: 2027, month: 1, day: 12 }
+import ./helpers { tuesday }
 
 test "each classroom lists its own children in alphabetical order, even if it has none" {
   lines = grammar.parse("""
