@@ -1,7 +1,7 @@
 // Which `only` line decides a day, and which dates one may have.
 import server/scenarios
-import ./harness { expect_refusal, expect_sheets, header }
-import ./schools { sam_and_ada, sam_with_ana }
+import ./harness { expect_mistakes, expect_refusal, expect_sheets, header }
+import ./schools { sam, sam_and_ada, sam_with_ana }
 
 test "a child's own exception overrides the family's, which overrides the weekly rules"
     with scenarios {
@@ -39,6 +39,44 @@ test "a child's own exception overrides the family's, which overrides the weekly
     """
 
   expect_sheets(file, sheets, :wednesday, warnings: ["nobody may take Eve Chen (Room 4)"])
+}
+
+test "a prohibition overrides an exception, however the file was typed and saved" with scenarios {
+  lines = [
+    "\u{feff}class: Room 4",
+    "child:\tSam O'Neil | Room 4",
+    "adult: Rick O'Neil",
+    "adult: Jo",
+    "",
+    "only: Sam O'Neil | 2028-02-28 to 2028-03-01 | Rick O'Neil, Jo",
+    "NEVER : sam o’neil | RICK  O’NEIL",
+  ]
+
+  sheets = """
+    {header("Room 4", :leap_day)}
+    Sam O'Neil
+    !! NEVER WITH     Rick O'Neil
+       Change today   The usual weekly pickup does not apply.
+       May go with    Jo
+    ------------------------------------------------------------------------
+    """
+
+  expect_sheets(lines.join("\r\n"), sheets, :leap_day)
+}
+
+test "two of a child's own exceptions can't share a date, even one that's past" with scenarios {
+  file = sam + """
+    adult: Jo
+    only: Sam Doyle | 2026-11-02 to 2026-11-06 | Jo
+    only: Sam Doyle | 2026-11-06 to 2026-11-09 | nobody
+    """
+
+  report = """
+    school.txt:5: line 4 is also an exception for this child on 2026-11-06. Give each date just one
+        only: Sam Doyle | 2026-11-06 to 2026-11-09 | nobody
+    """
+
+  expect_mistakes(file, report)
 }
 
 test "two families' exceptions can't share a date, even if the child has their own" with scenarios {

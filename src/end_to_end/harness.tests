@@ -12,6 +12,7 @@ pub table Day | typed: Str   | printed: Str {
   thursday    | "2027-01-14" | "Thursday 14 January 2027"
   saturday    | "2027-01-16" | "Saturday 16 January 2027"
   next_monday | "2027-01-18" | "Monday 18 January 2027"
+  leap_day    | "2028-02-29" | "Tuesday 29 February 2028"
 }
 
 // The machine has the example as school.txt.
@@ -47,8 +48,9 @@ pub fn expect_refusal(file: [u8], line_number: Int) {
 }
 
 // The rows that a page should begin with.
-pub fn header(classroom: Str, day: Day = :tuesday) -> Text {
-  "PICKUP SHEET: {classroom}\n{day.printed.pad_end(36)}{"Page 1 of 1".pad_start(36)}\n{"=".repeat(72)}"
+pub fn header(classroom: Str, day: Day = :tuesday, page: Str = "Page 1 of 1") -> Text {
+  subtitle = day.printed.pad_end(36) + page.pad_start(36)
+  "PICKUP SHEET: {classroom}\n{subtitle}\n{"=".repeat(72)}"
 }
 
 // Reads the rows back from the printed pages.

@@ -1,7 +1,7 @@
 // What the secretary is told when a file gets no sheets.
 import server/scenarios { CommandResult }
 import ./harness { example, expect_mistakes, run_on }
-import ./schools { sam_with_ana }
+import ./schools { sam, sam_with_ana }
 
 test "each mistake is pointed to, and no sheets are printed" with scenarios {
   file = concat([example, "never: Mia Chan | Rik Doyle\n# \u{1b}[31m\n"])
@@ -84,8 +84,27 @@ test "someone who writes no one is told to write nobody" with scenarios {
   expect_mistakes(file, report)
 }
 
+test "a near miss on an only: line gets a suggestion, and is told of nobody too" with scenarios {
+  file = sam + "adult: José García\nonly: Sam Doyle | 2027-01-12 | Jose Garcia\n"
+  report = """
+    school.txt:4: there's no adult called "Jose Garcia". Did you mean "José García", on line 3? To allow no one, write nobody
+        only: Sam Doyle | 2027-01-12 | Jose Garcia
+    """
+
+  expect_mistakes(file, report)
+}
+
+test "a child who's declared twice is told to change both names" with scenarios {
+  report = """
+    school.txt:3: line 2 already has the child "Sam Doyle", and one name has every word of the other. Remove one, or if they're different, give each a word that the other lacks
+        child: SAM DOYLE | Room 4
+    """
+
+  expect_mistakes(sam + "child: SAM DOYLE | Room 4\n", report)
+}
+
 test "an empty file isn't taken for an empty school" with scenarios {
-  expect run_on(each("", "# Nothing yet\n")) == CommandResult {
+  expect run_on(each("", "# Nothing yet\n", "# Nothing yet\nadult: Jo\n")) == CommandResult {
     exit_code: 1,
     stderr: "pickup: no sheets were printed, since the file has no class: line\n",
   }
