@@ -1,11 +1,7 @@
 #!/bin/sh
 # Runs the built program on 20,000 children, who are in families of two and all in one more family.
 set -eu
-
-expect_count() {
-  count=$(grep -c -- "$2" "$3" || true)
-  [ "$count" = "$1" ] || { echo "expected $1 of '$2' in $3, but found $count"; exit 1; }
-}
+. "$(dirname "$0")/checks.sh"
 
 # Every tenth family has an exception. One parent is prohibited for just one of two children.
 awk 'BEGIN {
@@ -43,8 +39,5 @@ expect_count 0 'nobody may take' warnings
 
 # An exception for everyone clashes for each child whose other family has one.
 echo 'only: Everyone | 2027-01-15 | nobody' >> school.txt
-code=0
-"$PROGRAM" school.txt 2027-01-12 > sheets 2> errors || code=$?
-[ "$code" = 1 ] || { echo "expected exit code 1, but got $code"; exit 1; }
-[ ! -s sheets ] || { echo "sheets were printed despite the clash"; exit 1; }
+expect_refusal school.txt
 expect_count 2000 '^school.txt:51806: line .* is also a family exception for "Child ' errors

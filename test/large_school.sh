@@ -1,11 +1,7 @@
 #!/bin/sh
 # Runs the built program on a school of 20,000 children, far larger than any real one.
 set -eu
-
-expect_count() {
-  count=$(grep -c -- "$2" "$3" || true)
-  [ "$count" = "$1" ] || { echo "expected $1 of '$2' in $3, but found $count"; exit 1; }
-}
+. "$(dirname "$0")/checks.sh"
 
 # Every tenth child has an exception that names only a prohibited adult.
 awk 'BEGIN {
@@ -31,18 +27,12 @@ expect_count 2000 'warning: nobody may take' warnings
 
 # One slip on the last line stops every sheet.
 echo 'never: Child 7 | Strangr 7' >> school.txt
-code=0
-"$PROGRAM" school.txt 2027-01-12 > sheets 2> errors || code=$?
-[ "$code" = 1 ] || { echo "expected exit code 1, but got $code"; exit 1; }
-[ ! -s sheets ] || { echo "sheets were printed despite the mistake"; exit 1; }
+expect_refusal school.txt
 expect_count 1 '^school.txt:102801: there.s no adult called "Strangr 7"' errors
 
 # So does a namesake of a prohibited adult, who's found among all the others.
 sed '$d' school.txt > namesake.txt
 printf 'adult: Aunt | or Stranger 7\nonly: Child 7 | 2026-09-07 | Aunt\n' >> namesake.txt
-code=0
-"$PROGRAM" namesake.txt 2027-01-12 > sheets 2> errors || code=$?
-[ "$code" = 1 ] || { echo "expected exit code 1 for the namesake, but got $code"; exit 1; }
-[ ! -s sheets ] || { echo "sheets were printed despite the namesake"; exit 1; }
+expect_refusal namesake.txt
 expect_count 1 '^namesake.txt:' errors
 expect_count 1 '^namesake.txt:102802: .*"Aunt" could be taken for "Stranger 7"' errors

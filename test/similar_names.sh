@@ -2,6 +2,7 @@
 # Runs the built program on 20,000 children whose names are all made of the same 17 words, so that
 # no word is rare enough to find a name by.
 set -eu
+. "$(dirname "$0")/checks.sh"
 
 # Each name has eight of the words, so none has every word of another.
 awk 'BEGIN {
@@ -14,14 +15,11 @@ awk 'BEGIN {
 }' > school.txt
 
 "$PROGRAM" school.txt 2027-01-12 > sheets 2> warnings
-[ "$(grep -c '^N[0-9]' sheets)" = 20000 ] || { echo "not every child is listed"; exit 1; }
+expect_count 20000 '^N[0-9]' sheets
 
 # A longer name and a shorter one are each found among all the others.
 printf 'child: N7 N6 N5 N4 N3 N2 N1 N0 Jr | A\nchild: N15 N14 | A\n' >> school.txt
-code=0
-"$PROGRAM" school.txt 2027-01-12 > sheets 2> errors || code=$?
-[ "$code" = 1 ] || { echo "expected exit code 1, but got $code"; exit 1; }
-[ ! -s sheets ] || { echo "sheets were printed despite the namesakes"; exit 1; }
-[ "$(grep -c '^school.txt:' errors)" = 2 ] || { echo "expected two mistakes"; exit 1; }
-grep -q '^school.txt:20002: line 2 already has' errors || { echo "missed the longer name"; exit 1; }
-grep -q '^school.txt:20003: .* N14 N15"' errors || { echo "missed the shorter name"; exit 1; }
+expect_refusal school.txt
+expect_count 2 '^school.txt:' errors
+expect_count 1 '^school.txt:20002: line 2 already has' errors
+expect_count 1 '^school.txt:20003: .* N14 N15"' errors
