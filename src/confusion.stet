@@ -3,6 +3,7 @@
 import ./families { Families }
 import ./grammar { Content }
 import ./meaning
+import ./mentions { adult_of }
 import ./names { Name, words_of }
 import ./rules { Adult }
 
@@ -117,7 +118,7 @@ pub fn Prohibitions.new(lines: [Content]) -> Prohibitions {
     bar(edit by_child, families.reached_by(subject), barred)
   }
 
-  Prohibitions { by_child, profiles: Profiles(lines.filter_map(grammar.adult_of)) }
+  Prohibitions { by_child, profiles: Profiles(lines.filter_map(adult_of)) }
 }
 
 fn bar(edit by_child: Map<Text, Set<Text>>, children: [Name], barred: [Name]) {

@@ -2,6 +2,7 @@
 import ./filing
 import ./grammar { Content }
 import ./meaning { has_name }
+import ./mentions { child_of, subject_of }
 import ./names { Name }
 import ./rules { Scope }
 
@@ -11,7 +12,7 @@ pub type Families { members: Map<Text, Set<Name>> }
 pub fn Families.new(lines: [Content]) -> Families {
   claim result.are_from(lines)
 
-  declared = Map.of(lines.filter_map(child_declared_by), name => (name.key, name))
+  declared = Map.of(lines.filter_map(child_of), child => (child.name.key, child.name))
   prove every key, name in declared { name.key == key }
   prove every child: Text { declared.has(child) == meaning.is_child(child, lines) }
   var members = Map<Text, Set<Name>>()
@@ -41,10 +42,6 @@ pub fn Families.new(lines: [Content]) -> Families {
   }
 
   Families { members }
-}
-
-fn child_declared_by(line: Content) -> Name? {
-  if line is :statement(:child(name, _)) { name } else { none }
 }
 
 pub fn Families.scope_of(self, subject: Name) -> Scope {
@@ -96,18 +93,6 @@ pub spec fn has_rules(by_child: Map<Text, List<Int>>, lines: [Content], end: Int
 
 pub spec fn is_rule_for(line: Content, child: Str, lines: [Content]) -> Bool {
   subject_of(line) is some(subject) and meaning.reaches(lines, subject.key, child)
-}
-
-// The child or the family whom a rule is about.
-pub fn subject_of(line: Content) -> Name? {
-  :statement(statement) = line else return none
-  match statement {
-    :weekly(subject, _, _)
-      | :exception(subject, _, _)
-      | :addition(subject, _, _)
-      | :prohibition(subject, _) => subject
-    :classroom(_) | :child(..) | :family(..) | :adult(_) => none
-  }
 }
 
 pub spec fn Families.are_from(self, lines: [Content]) -> Bool {

@@ -69,10 +69,6 @@ pub fn SyntaxError.message(self) -> Text {
 
 pub type Content = nothing | statement(Statement) | unreadable(SyntaxError)
 
-pub fn adult_of(line: Content) -> Adult? {
-  if line is :statement(:adult(adult)) { adult } else { none }
-}
-
 // Returns what each line holds, in order.
 pub fn parse(file: [u8]) -> List<Content> {
   // Every line is parsed, however long the file is, and none that's rejected is passed over.

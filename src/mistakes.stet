@@ -6,27 +6,12 @@ import time { Date }
 import ./confusion { Prohibitions }
 import ./families { Families }
 import ./filing
-import ./grammar { Content, Statement, SyntaxError }
+import ./grammar { Content, SyntaxError }
 import ./meaning { has_unknown_name }
+import ./mentions { Declaration, Mention, Role, declared_by, used_by }
 import ./names { Name }
 import ./roster { Listed, Roster }
 import ./rules { Period, Scope }
-
-pub table Role    | noun: Str         | keyword: Str {
-  classroom       | "classroom"       | "class"
-  child           | "child"           | "child"
-  family          | "family"          | "family"
-  child_or_family | "child or family" | "child: or family"
-  adult           | "adult"           | "adult"
-}
-
-// Families and children share one set of names.
-fn Role.name_set(self) -> Role {
-  if self is :child | :family { :child_or_family } else { self }
-}
-
-pub data Mention { role: Role, name: Name }
-pub data Declaration { role: Role, name: Name, line_number: Int }
 
 pub type Problem =
   | unreadable(SyntaxError)
@@ -136,33 +121,6 @@ fn unreadable_lines(lines: [Content]) -> List<Mistake> {
   }
 
   mistakes
-}
-
-fn declared_by(line: Content) -> Mention? {
-  :statement(statement) = line else return none
-  match statement {
-    :classroom(name) => Mention { role: :classroom, name }
-    :child(name, _) => Mention { role: :child, name }
-    :family(name, _) => Mention { role: :family, name }
-    :adult(adult) => Mention { role: :adult, name: adult.name }
-    :weekly(..) | :exception(..) | :addition(..) | :prohibition(..) => none
-  }
-}
-
-fn used_by(line: Content) -> List<Mention> {
-  :statement(statement) = line else return []
-  match statement {
-    :classroom(_) | :adult(_) => []
-    :child(_, classroom) => [Mention { role: :classroom, name: classroom }]
-    :family(_, children) => children.map(name => Mention { role: :child, name })
-    :weekly(subject, _, adults)
-        | :exception(subject, _, adults)
-        | :addition(subject, _, adults)
-        | :prohibition(subject, adults) => {
-      [Mention { role: :child_or_family, name: subject }]
-        + adults.map(name => Mention { role: :adult, name })
-    }
-  }
 }
 
 // The first declaration of each outline in each set of names.

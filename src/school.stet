@@ -6,6 +6,7 @@ import ./families { Families }
 import ./filing
 import ./grammar { Content }
 import ./meaning { has_adult, has_name }
+import ./mentions { adult_of, barred_by, child_of, classroom_of }
 import ./mistakes { Mistake }
 import ./names { Name }
 import ./rules { Adult, Child, DatedRule, Scope, WeeklyRule }
@@ -76,7 +77,7 @@ pub fn build(lines: [Content]) -> School {
   prove every index in 0..lines.size { not meaning.repeats_a_name(lines, index) }
   proof names_are_distinct(lines)
 
-  adults = Directory(lines.filter_map(grammar.adult_of))
+  adults = Directory(lines.filter_map(adult_of))
   rules_by_child = Families(lines).rules_by_child(lines)
   enrolled = lines.filter_map(child_of)
   children = enrolled.map(child => {
@@ -174,14 +175,6 @@ pub spec fn has_declared_adults(child: Child, lines: [Content]) -> Bool {
     and (every addition in child.additions { meaning.declares_all(lines, addition.adults) })
     and (every exception in child.own_exceptions { meaning.declares_all(lines, exception.adults) })
     and every exception in child.family_exceptions { meaning.declares_all(lines, exception.adults) }
-}
-
-fn classroom_of(line: Content) -> Name? {
-  if line is :statement(:classroom(name)) { name } else { none }
-}
-
-fn child_of(line: Content) -> Child? {
-  if line is :statement(:child(name, classroom)) { Child { name, classroom } } else { none }
 }
 
 // `reaching` has the rules that reach the child, in the file's order.
@@ -287,10 +280,6 @@ fn prohibited_in(reaching: [Content], adults: Directory) -> List<Adult> {
   }
 
   adults.look_up(reaching.flat_map(line => barred_by(line)))
-}
-
-fn barred_by(line: Content) -> List<Name> {
-  if line is :statement(:prohibition(_, barred)) { barred } else { [] }
 }
 
 type Directory { by_key: Map<Text, Adult> }
