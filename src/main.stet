@@ -5,8 +5,8 @@ import printf
 import time { Date }
 import ./grammar
 import ./layout
-import ./mistakes { Mistake }
 import ./omissions
+import ./problems { Mistake }
 import ./school
 import ./sheets { Sheet }
 

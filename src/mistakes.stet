@@ -6,50 +6,13 @@ import time { Date }
 import ./confusion { Prohibitions }
 import ./families { Families }
 import ./filing
-import ./grammar { Content, SyntaxError }
+import ./grammar { Content }
 import ./meaning { has_unknown_name }
 import ./mentions { Declaration, Mention, Role, declared_by, used_by }
 import ./names { Name }
+import ./problems { Mistake, Problem, points_to }
 import ./roster { Listed, Roster }
 import ./rules { Period, Scope }
-
-pub type Problem =
-  | unreadable(SyntaxError)
-  | unknown(Mention, alike: Declaration?, may_be_nobody: Bool)
-  | declared_again(earlier: Declaration)
-  | nested_name(earlier: Declaration)
-  | overlap(date: Date, earlier_line_number: Int)
-  | family_overlap(child: Name, date: Date, earlier_line_number: Int)
-  // The child is named on a family's line.
-  | confusing(adult: Name, prohibited: Name, child: Name?)
-
-pub data Mistake { line_number: Int, problem: Problem }
-
-const nobody_advice = "To allow no one, write nobody"
-
-pub fn Problem.message(self) -> Text {
-  match self {
-    :unreadable(error) => error.message()
-    :unknown(used, some(alike), _) if used.role == :child and alike.role == :family => "there's no child called \"{used.name.text}\". Line {alike.line_number} has the family \"{alike.name.text}\", but a family can only list children"
-    :unknown(used, some(alike), may_be_nobody) => {
-      more = if may_be_nobody { " {nobody_advice}" } else { "" }
-      "there's no {used.role.noun} called \"{used.name.text}\". Did you mean \"{alike.name.text}\", on line {alike.line_number}?{more}"
-    }
-    :unknown(used, none, may_be_nobody) => {
-      more = if may_be_nobody { ". {nobody_advice}" } else { "" }
-      "there's no {used.role.noun} called \"{used.name.text}\". Check the spelling, or add the missing {used.role.keyword}: line{more}"
-    }
-    :declared_again(earlier) => "line {earlier.line_number} already has the {earlier.role.noun} \"{earlier.name.text}\". Remove one, or if they're different, add something to one name"
-    :nested_name(earlier) => "line {earlier.line_number} already has the {earlier.role.noun} \"{earlier.name.text}\", and one name has every word of the other. Remove one, or if they're different, give each a word that the other lacks"
-    :overlap(date, line_number) =>
-      "line {line_number} is also an exception for this child on {date}. Give each date just one"
-    :family_overlap(child, date, line_number) => "line {line_number} is also a family exception for \"{child.text}\" on {date}. Give each date just one"
-    :confusing(adult, prohibited, child) => {
-      whom = if child is some(name) { "\"{name.text}\"" } else { "this child" }
-      "by name or note, \"{adult.text}\" could be taken for \"{prohibited.text}\", who is prohibited for {whom}. Prohibit both, reword the note, or give each name a word that the other lacks, as in Rick Doyle Sr and Rick Doyle Jr"
-    }
-  }
-}
 
 // Returns the mistakes in the order of their lines.
 pub fn find(lines: [Content]) -> List<Mistake> {
@@ -90,10 +53,6 @@ pub spec fn are_all_of(mistakes: [Mistake], lines: [Content]) -> Bool {
   (every index in 0..lines.size {
     if meaning.is_mistaken(lines, index) { points_to(mistakes, index) }
   }) and every mistake in mistakes { meaning.is_mistaken(lines, mistake.line_number - 1) }
-}
-
-pub spec fn points_to(mistakes: [Mistake], index: Int) -> Bool {
-  any mistake in mistakes { mistake.line_number == index + 1 }
 }
 
 spec fn is_declared(role: Role, key: Str, lines: [Content]) -> Bool {

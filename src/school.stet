@@ -7,8 +7,9 @@ import ./filing
 import ./grammar { Content }
 import ./meaning { has_adult, has_name }
 import ./mentions { adult_of, barred_by, child_of, classroom_of }
-import ./mistakes { Mistake }
+import ./mistakes
 import ./names { Name }
+import ./problems { Mistake }
 import ./rules { Adult, Child, DatedRule, Scope, WeeklyRule }
 
 pub data School { classrooms: List<Name>, children: List<Child> }

@@ -1,4 +1,5 @@
 import ./helpers { tuesday }
+import ./problems { Mistake }
 
 test "each classroom lists its own children in alphabetical order, even if it has none" {
   lines = grammar.parse("""
@@ -38,13 +39,13 @@ fn expect_namesakes_to_be_refused(barred: Str, allowed: Str, has_same_words: Boo
   if has_same_words {
     expect prepare(lines, tuesday) fails school.Refused {
       mistakes: [
-        mistakes.Mistake { line_number: 4, problem: :declared_again(..) },
-        mistakes.Mistake { line_number: 6, problem: :confusing(..) },
+        Mistake { line_number: 4, problem: :declared_again(..) },
+        Mistake { line_number: 6, problem: :confusing(..) },
       ],
     }
   } else {
     expect prepare(lines, tuesday) fails school.Refused {
-      mistakes: [mistakes.Mistake { line_number: 4, problem: :declared_again(..) }],
+      mistakes: [Mistake { line_number: 4, problem: :declared_again(..) }],
     }
   }
 }
