@@ -11,8 +11,8 @@ import ./meaning { has_unknown_name }
 import ./mentions { Declaration, Mention, Role, declared_by, used_by }
 import ./names { Name }
 import ./problems { Mistake, Problem, points_to }
-import ./roster { Listed, Roster }
 import ./rules { Period, Scope }
+import ./searches/word_index { WordIndex }
 
 // Returns the mistakes in the order of their lines.
 pub fn find(lines: [Content]) -> List<Mistake> {
@@ -127,16 +127,15 @@ fn nested_names(lines: [Content], role: Role) -> List<Mistake> {
 
   claim every mistake in result { is_nested_as(role, lines, mistake.line_number - 1) }
 
-  var mistakes = List<Mistake>(), seen = Roster()
+  var mistakes = List<Mistake>(), seen = WordIndex()
   for index, line in lines {
     invariant has_names(seen, role, lines, index)
 
     declared = declared_by(line) else continue
     if declared.role != role { continue }
-    Listed { name, line_number } =
-      seen.add(Listed { name: declared.name, line_number: index + 1 }) else continue
-    problem = Problem.nested_name(Declaration { role, name, line_number })
-    mistakes.push(Mistake { line_number: index + 1, problem })
+    line_number = index + 1
+    earlier = seen.add(Declaration { role, name: declared.name, line_number }) else continue
+    mistakes.push(Mistake { line_number, problem: :nested_name(earlier) })
   }
 
   mistakes

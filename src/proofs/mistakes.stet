@@ -21,18 +21,18 @@ spec fn has_first_declarations(
     }
 }
 
-// The roster holds the names that the lines before `end` declare in this role, and no others.
-spec fn has_names(seen: Roster, role: Role, lines: [Content], end: Int) -> Bool {
+// The index holds the names that the lines before `end` declare in this role, and no others.
+spec fn has_names(seen: WordIndex, role: Role, lines: [Content], end: Int) -> Bool {
   0 <= end <= lines.size
-    and (every listed: Listed {
-      if seen.has(listed) {
-        1 <= listed.line_number <= end
-          and name_as(role, lines[listed.line_number - 1]) == listed.name
+    and (every declared: Declaration {
+      if seen.has(declared) {
+        1 <= declared.line_number <= end
+          and name_as(role, lines[declared.line_number - 1]) == declared.name
       }
     })
     and every index in 0..end {
       if name_as(role, lines[index]) is some(name) {
-        any listed: Listed { seen.has(listed) and listed.name == name }
+        any declared: Declaration { seen.has(declared) and declared.name == name }
       }
     }
 }
