@@ -2,16 +2,13 @@
 // "The whole file" of GRAMMAR.md.
 part proofs/mistakes
 
-import time { Date }
-import ./confusion { Prohibitions }
-import ./families { Families }
-import ./filing
 import ./grammar { Content }
 import ./meaning { has_unknown_name }
 import ./mentions { Declaration, Mention, Role, declared_by, used_by }
 import ./names { Name }
-import ./problems { Mistake, Problem, points_to }
-import ./rules { Period, Scope }
+import ./problems { Mistake, points_to }
+import ./searches/confusion
+import ./searches/overlaps
 import ./searches/word_index { WordIndex }
 
 // Returns the mistakes in the order of their lines.
@@ -29,8 +26,8 @@ pub fn find(lines: [Content]) -> List<Mistake> {
   var mistakes = unreadable_lines(lines)
     + namesakes(lines)
     + unknown_names(lines)
-    + overlaps(lines)
-    + confusing_names(lines)
+    + overlaps.find(lines)
+    + confusion.find(lines)
   prove every index in 0..lines.size {
     if meaning.repeats_a_name(lines, index) { points_to(mistakes, index) }
   }
@@ -214,157 +211,4 @@ fn known_names(lines: [Content]) -> Set<(Role, Text)> {
   }
 
   Set.of(lines.filter_map(declared_by).map(declared => (declared.role, declared.name.key)))
-}
-
-data DatedLine { line_number: Int, periods: List<Period> }
-
-fn overlaps(lines: [Content]) -> List<Mistake> {
-  claim every index in 0..lines.size {
-    if meaning.repeats_a_date(lines, index) { points_to(result, index) }
-  }
-
-  claim every mistake in result { meaning.repeats_a_date(lines, mistake.line_number - 1) }
-
-  overlaps_among(lines, :own) + overlaps_among(lines, :family)
-}
-
-// A child's own exception may share a date with a family's, so each kind is compared by itself.
-fn overlaps_among(lines: [Content], scope: Scope) -> List<Mistake> {
-  claim every index in 0..lines.size {
-    if meaning.repeats_a_date_as(lines, index, scope) { points_to(result, index) }
-  }
-
-  claim every mistake in result {
-    meaning.repeats_a_date_as(lines, mistake.line_number - 1, scope)
-  }
-
-  families = Families(lines)
-  var mistakes = List<Mistake>(), by_child = Map<Text, List<DatedLine>>()
-  for index, line in lines {
-    invariant has_exceptions(by_child, lines, scope, index)
-    invariant every at in 0..index {
-      if meaning.repeats_a_date_as(lines, at, scope) { points_to(mistakes, at) }
-    }
-
-    invariant every mistake in mistakes {
-      meaning.repeats_a_date_as(lines, mistake.line_number - 1, scope)
-    }
-
-    :statement(:exception(subject, periods, _)) = line else continue
-    if families.scope_of(subject) != scope { continue }
-    children = families.reached_by(subject)
-    prove every child: Text {
-      meaning.has_name(children, child) == meaning.reaches_as(lines, subject.key, child, scope)
-    }
-
-    problems = overlaps_with(by_child, children, periods, scope)
-    proof earlier_exceptions_are_known(by_child, lines, scope, index, children, subject, periods)
-    prove problems.is_empty() != meaning.repeats_a_date_as(lines, index, scope)
-    mistakes.append(problems.map(problem => Mistake { line_number: index + 1, problem }))
-    filing.add_for_each(edit by_child, children, DatedLine { line_number: index + 1, periods })
-  }
-
-  mistakes
-}
-
-// Returns a problem for each child who has an earlier exception on one of these dates.
-fn overlaps_with(
-  by_child: Map<Text, List<DatedLine>>,
-  children: [Name],
-  periods: [Period],
-  scope: Scope,
-) -> List<Problem> {
-  claim result.is_empty() != any child in children { has_overlap(by_child, child.key, periods) }
-
-  children.filter_map(child => {
-    (date, earlier) = try first_overlap(try by_child.get(child.key), periods)
-    match scope {
-      :own => Problem.overlap(date, earlier)
-      :family => Problem.family_overlap(child, date, earlier)
-    }
-  })
-}
-
-// Returns the date, and the number of the earlier line.
-fn first_overlap(earlier_lines: [DatedLine], periods: [Period]) -> (Date, Int)? {
-  claim (result is not none)
-    == any earlier in earlier_lines { meaning.share_a_date(earlier.periods, periods) }
-
-  for earlier in earlier_lines {
-    date = shared_date(earlier.periods, periods) else continue
-    return (date, earlier.line_number)
-  }
-
-  none
-}
-
-fn shared_date(these: [Period], those: [Period]) -> Date? {
-  claim (result is not none) == meaning.share_a_date(these, those)
-  claim if result is some(date) {
-    meaning.has_date(these, date) and meaning.has_date(those, date)
-  }
-
-  for this in these {
-    for that in those {
-      start = max(this.first, that.first)
-      if start <= min(this.last, that.last) { return start }
-    }
-  }
-
-  none
-}
-
-fn confusing_names(lines: [Content]) -> List<Mistake> {
-  claim every index, line in lines {
-    if meaning.has_confusing_name(line, lines) { points_to(result, index) }
-  }
-
-  claim every mistake in result {
-    lines.get(mistake.line_number - 1) is some(line) and meaning.has_confusing_name(line, lines)
-  }
-
-  families = Families(lines)
-  prohibitions = Prohibitions(lines)
-  var mistakes = List<Mistake>()
-  for index, line in lines {
-    invariant every at in 0..index {
-      if meaning.has_confusing_name(lines[at], lines) { points_to(mistakes, at) }
-    }
-
-    invariant every mistake in mistakes {
-      1 <= mistake.line_number <= index
-        and meaning.has_confusing_name(lines[mistake.line_number - 1], lines)
-    }
-
-    :statement(
-      :weekly(subject, _, named) | :exception(subject, _, named) | :addition(subject, _, named)
-    ) = line else continue
-    problems =
-      confusions(families.reached_by(subject), named, families.scope_of(subject), prohibitions)
-    prove problems.is_empty() != meaning.has_confusing_name(line, lines)
-    mistakes.append(problems.map(problem => Mistake { line_number: index + 1, problem }))
-  }
-
-  mistakes
-}
-
-// Returns a problem for each adult who could be taken for one who's prohibited, for each child.
-fn confusions(
-  children: [Name],
-  named: [Name],
-  scope: Scope,
-  prohibitions: Prohibitions,
-) -> List<Problem> {
-  claim every lines: [Content] {
-    if prohibitions.are_from(lines) {
-      result.is_empty() != any child in children {
-        any adult in named { meaning.is_confusing(lines, child.key, adult.key) }
-      }
-    }
-  }
-
-  children.flat_map(child => named.filter_map(adult => {
-    prohibited = try prohibitions.confused_with(child, adult)
-    Problem.confusing(adult, prohibited, if scope == :family { child } else { none })
-  }))
 }

@@ -1,11 +1,67 @@
-// Finds the prohibited adult whom another could be taken for, by rule 4 of "The whole file" in
-// GRAMMAR.md.
-import ./families { Families }
-import ./grammar { Content }
-import ./meaning
-import ./mentions { adult_of }
-import ./names { Name, words_of }
-import ./rules { Adult }
+// Finds the rules that name an adult who could be taken for a prohibited one, by rule 4 of "The
+// whole file" in GRAMMAR.md.
+import ../families { Families }
+import ../grammar { Content }
+import ../meaning
+import ../mentions { adult_of }
+import ../names { Name, words_of }
+import ../problems { Mistake, Problem, points_to }
+import ../rules { Adult, Scope }
+
+pub fn find(lines: [Content]) -> List<Mistake> {
+  claim every index, line in lines {
+    if meaning.has_confusing_name(line, lines) { points_to(result, index) }
+  }
+
+  claim every mistake in result {
+    lines.get(mistake.line_number - 1) is some(line) and meaning.has_confusing_name(line, lines)
+  }
+
+  families = Families(lines)
+  prohibitions = Prohibitions(lines)
+  var mistakes = List<Mistake>()
+  for index, line in lines {
+    invariant every at in 0..index {
+      if meaning.has_confusing_name(lines[at], lines) { points_to(mistakes, at) }
+    }
+
+    invariant every mistake in mistakes {
+      1 <= mistake.line_number <= index
+        and meaning.has_confusing_name(lines[mistake.line_number - 1], lines)
+    }
+
+    :statement(
+      :weekly(subject, _, named) | :exception(subject, _, named) | :addition(subject, _, named)
+    ) = line else continue
+    problems =
+      confusions(families.reached_by(subject), named, families.scope_of(subject), prohibitions)
+    prove problems.is_empty() != meaning.has_confusing_name(line, lines)
+    mistakes.append(problems.map(problem => Mistake { line_number: index + 1, problem }))
+  }
+
+  mistakes
+}
+
+// Returns a problem for each adult who could be taken for one who's prohibited, for each child.
+fn confusions(
+  children: [Name],
+  named: [Name],
+  scope: Scope,
+  prohibitions: Prohibitions,
+) -> List<Problem> {
+  claim every lines: [Content] {
+    if prohibitions.are_from(lines) {
+      result.is_empty() != any child in children {
+        any adult in named { meaning.is_confusing(lines, child.key, adult.key) }
+      }
+    }
+  }
+
+  children.flat_map(child => named.filter_map(adult => {
+    prohibited = try prohibitions.confused_with(child, adult)
+    Problem.confusing(adult, prohibited, if scope == :family { child } else { none })
+  }))
+}
 
 // An adult's words are worked out once, since they may be compared with many others'.
 type Profile { adult: Adult, name_words: Set<Text>, note_words: Set<Text> }
