@@ -1,3 +1,5 @@
+import ./names { Name }
+
 // The lines of a test begin at line 6.
 const people = """
   class: Room 4

@@ -1,5 +1,4 @@
-// Finds a name that has every word of another, by rule 5 of "The whole file" in GRAMMAR.md, without
-// comparing every pair in a large school.
+// Finds a name that has every word of another, without comparing every pair in a large school.
 import siphash
 import ../filing { is_under }
 import ../meaning { are_nested }
