@@ -1,5 +1,6 @@
 // Finds every mistake in a file: the lines that can't be read, and those that break the section
 // "The whole file" of GRAMMAR.md. Each of its rules 1 to 5 has a module in searches/.
+import ./families { Families }
 import ./grammar { Content }
 import ./meaning { has_unknown_name }
 import ./problems { Mistake, points_to }
@@ -11,7 +12,8 @@ import ./searches/repeats
 import ./searches/unknown
 
 // Returns the mistakes in the order of their lines.
-pub fn find(lines: [Content]) -> List<Mistake> {
+pub fn find(lines: [Content], families: Families) -> List<Mistake> {
+  proved require families.are_from(lines)
   claim every index, line in lines {
     if line is :unreadable(_) { points_to(result, index) }
   }
@@ -26,8 +28,8 @@ pub fn find(lines: [Content]) -> List<Mistake> {
   var mistakes = unreadable_lines(lines)
     + namesakes(lines, outlines)
     + unknown.find(lines, outlines)
-    + overlaps.find(lines)
-    + confusion.find(lines)
+    + overlaps.find(lines, families)
+    + confusion.find(lines, families)
   prove every index in 0..lines.size {
     if meaning.repeats_a_name(lines, index) { points_to(mistakes, index) }
   }

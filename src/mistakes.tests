@@ -9,9 +9,12 @@ const people = """
   adult: Al
   """
 
+fn mistakes_in(lines: [Content]) -> List<Mistake> { find(lines, Families(lines)) }
+
 fn messages(lines: [Str]) -> List<Text> {
   file = "{people}\n{lines.join("\n")}"
-  find(grammar.parse(file)).map(mistake => "{mistake.line_number}: {mistake.problem.message()}")
+  mistakes_in(grammar.parse(file))
+    .map(mistake => "{mistake.line_number}: {mistake.problem.message()}")
 }
 
 test "a name may be used before it's declared, and in another case" {
@@ -121,7 +124,7 @@ test "each nested name gets one mistake, which names an earlier one" (drawn: Lis
     )
   })
 
-  found = find(lines + [:statement(:classroom(Name("A")))])
+  found = mistakes_in(lines + [:statement(:classroom(Name("A")))])
   for index, one in drawn {
     own = found.filter(mistake => mistake.line_number == index + 1)
     if drawn[..index].any(other => one.is_nested_with(other)) {
@@ -179,7 +182,7 @@ test "additions may share a date with each other, and with an exception" {
 
 test "all the mistakes are found at once, in order" {
   file = "never: Mia | Al\n\nclass: A\nclass: A\nnevr\nchild: Mia | A"
-  expect find(grammar.parse(file)).map(mistake => mistake.line_number) == [1, 4, 5]
+  expect mistakes_in(grammar.parse(file)).map(mistake => mistake.line_number) == [1, 4, 5]
 }
 
 fn confusion_message(

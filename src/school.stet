@@ -2,7 +2,7 @@
 part proofs/school
 
 import time { Date }
-import ./families { Families }
+import ./families { Families, is_rule_for }
 import ./filing
 import ./grammar { Content }
 import ./meaning { has_adult, has_name }
@@ -72,21 +72,22 @@ pub fn build(lines: [Content]) -> School {
   claim if succeeds { result.children.all_distinct(child => child.name.key) }
   claim if succeeds { result.classrooms.all_distinct(room => room.key) }
 
-  found = mistakes.find(lines)
+  families = Families(lines)
+  found = mistakes.find(lines, families)
   if not found.is_empty() { fail Refused { mistakes: found } }
 
   prove every index in 0..lines.size { not meaning.repeats_a_name(lines, index) }
   proof names_are_distinct(lines)
 
   adults = Directory(lines.filter_map(adult_of))
-  rules_by_child = Families(lines).rules_by_child(lines)
+  rules_by_child = families.rules_by_child(lines)
   enrolled = lines.filter_map(child_of)
   children = enrolled.map(child => {
     indexes = rules_by_child.get(child.name.key) else []
     prove every index in indexes { filing.is_under(rules_by_child, child.name.key, index) }
     reaching = indexes.map(index => lines[index])
     prove every at in 0..lines.size {
-      if families.is_rule_for(lines[at], child.name.key, lines) {
+      if is_rule_for(lines[at], child.name.key, lines) {
         filing.is_under(rules_by_child, child.name.key, at) and indexes.has(at)
       }
     }
@@ -205,9 +206,9 @@ fn with_rules(child: Child, reaching: [Content], adults: Directory) -> Child {
 
 spec fn are_rules_for(reaching: [Content], child: Str, lines: [Content]) -> Bool {
   not meaning.is_family(child, lines)
-    and (every line in reaching { lines.has(line) and families.is_rule_for(line, child, lines) })
+    and (every line in reaching { lines.has(line) and is_rule_for(line, child, lines) })
     and every line in lines {
-      if families.is_rule_for(line, child, lines) { reaching.has(line) }
+      if is_rule_for(line, child, lines) { reaching.has(line) }
     }
 }
 

@@ -8,7 +8,8 @@ import ../names { Name, words_of }
 import ../problems { Mistake, Problem, points_to }
 import ../rules { Adult, Scope }
 
-pub fn find(lines: [Content]) -> List<Mistake> {
+pub fn find(lines: [Content], families: Families) -> List<Mistake> {
+  proved require families.are_from(lines)
   claim every index, line in lines {
     if meaning.has_confusing_name(line, lines) { points_to(result, index) }
   }
@@ -17,8 +18,7 @@ pub fn find(lines: [Content]) -> List<Mistake> {
     lines.get(mistake.line_number - 1) is some(line) and meaning.has_confusing_name(line, lines)
   }
 
-  families = Families(lines)
-  prohibitions = Prohibitions(lines)
+  prohibitions = Prohibitions(lines, families)
   var mistakes = List<Mistake>()
   for index, line in lines {
     invariant every at in 0..index {
@@ -152,12 +152,12 @@ fn Profiles.first_like(self, profile: Profile, prohibited: Set<Text>) -> Name? {
 }
 
 // `by_child` has the keys of the adults who are prohibited for each child or their families.
-pub type Prohibitions { by_child: Map<Text, Set<Text>>, profiles: Profiles }
+type Prohibitions { by_child: Map<Text, Set<Text>>, profiles: Profiles }
 
-pub fn Prohibitions.new(lines: [Content]) -> Prohibitions {
+fn Prohibitions.new(lines: [Content], families: Families) -> Prohibitions {
+  proved require families.are_from(lines)
   claim result.are_from(lines)
 
-  families = Families(lines)
   var by_child = Map<Text, Set<Text>>()
   for index, line in lines {
     invariant every child: Text {
@@ -202,7 +202,7 @@ fn bar(edit by_child: Map<Text, Set<Text>>, children: [Name], barred: [Name]) {
 
 // Returns the first prohibited adult whom `adult` could be taken for, unless `adult` is prohibited
 // too.
-pub fn Prohibitions.confused_with(self, child: Name, adult: Name) -> Name? {
+fn Prohibitions.confused_with(self, child: Name, adult: Name) -> Name? {
   claim every lines: [Content] {
     if @are_from(lines) {
       (result is not none) == meaning.is_confusing(lines, child.key, adult.key)
@@ -213,7 +213,7 @@ pub fn Prohibitions.confused_with(self, child: Name, adult: Name) -> Name? {
   if prohibited.has(adult.key) { none } else { @profiles.first_like_any(adult.key, prohibited) }
 }
 
-pub spec fn Prohibitions.are_from(self, lines: [Content]) -> Bool {
+spec fn Prohibitions.are_from(self, lines: [Content]) -> Bool {
   has_prohibitions(@by_child, lines)
     and every adult: Adult { @profiles.has(adult) == meaning.declares(lines, adult) }
 }

@@ -12,18 +12,20 @@ import ../rules { Period, Scope }
 
 data DatedLine { line_number: Int, periods: List<Period> }
 
-pub fn find(lines: [Content]) -> List<Mistake> {
+pub fn find(lines: [Content], families: Families) -> List<Mistake> {
+  proved require families.are_from(lines)
   claim every index in 0..lines.size {
     if meaning.repeats_a_date(lines, index) { points_to(result, index) }
   }
 
   claim every mistake in result { meaning.repeats_a_date(lines, mistake.line_number - 1) }
 
-  overlaps_among(lines, :own) + overlaps_among(lines, :family)
+  overlaps_among(lines, families, :own) + overlaps_among(lines, families, :family)
 }
 
 // A child's own exception may share a date with a family's, so each kind is compared by itself.
-fn overlaps_among(lines: [Content], scope: Scope) -> List<Mistake> {
+fn overlaps_among(lines: [Content], families: Families, scope: Scope) -> List<Mistake> {
+  proved require families.are_from(lines)
   claim every index in 0..lines.size {
     if meaning.repeats_a_date_as(lines, index, scope) { points_to(result, index) }
   }
@@ -32,7 +34,6 @@ fn overlaps_among(lines: [Content], scope: Scope) -> List<Mistake> {
     meaning.repeats_a_date_as(lines, mistake.line_number - 1, scope)
   }
 
-  families = Families(lines)
   var mistakes = List<Mistake>(), by_child = Map<Text, List<DatedLine>>()
   for index, line in lines {
     invariant has_exceptions(by_child, lines, scope, index)
