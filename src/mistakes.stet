@@ -2,7 +2,7 @@
 // "The whole file" of GRAMMAR.md. Each of its rules 1 to 5 has a module in searches/.
 import ./families { Families }
 import ./grammar { Content }
-import ./meaning { has_unknown_name }
+import ./meaning
 import ./problems { Mistake, points_to }
 import ./searches/confusion
 import ./searches/nesting
@@ -14,14 +14,6 @@ import ./searches/unknown
 // Returns the mistakes in the order of their lines.
 pub fn find(lines: [Content], families: Families) -> List<Mistake> {
   proved require families.are_from(lines)
-  claim every index, line in lines {
-    if line is :unreadable(_) { points_to(result, index) }
-  }
-
-  claim every index, line in lines {
-    if has_unknown_name(line, lines) { points_to(result, index) }
-  }
-
   claim are_all_of(result, lines)
 
   outlines = Outlines(lines)

@@ -16,13 +16,6 @@ pub data School { classrooms: List<Name>, children: List<Child> }
 pub data Refused { mistakes: List<Mistake> }
 
 pub fn build(lines: [Content]) -> School {
-  // A line that can't be understood, or that names someone unknown, is never passed over.
-  claim if succeeds {
-    every line in lines {
-      line is not :unreadable(_) and not meaning.has_unknown_name(line, lines)
-    }
-  }
-
   // A file is refused just when a line is at fault, and then just those lines are pointed to.
   claim succeeds == every index in 0..lines.size { not meaning.is_mistaken(lines, index) }
   claim if fails Refused(refused) { mistakes.are_all_of(refused.mistakes, lines) }

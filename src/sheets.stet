@@ -21,28 +21,15 @@ pub data Entry {
 
 // The sheets come in the order of the file's `class` lines.
 pub fn prepare(lines: [Content], date: Date) -> List<Sheet> {
-  // There are no sheets if any line can't be understood or names someone unknown.
-  claim if succeeds {
-    every line in lines {
-      line is not :unreadable(_) and not meaning.has_unknown_name(line, lines)
-    }
-  }
-
   // A file is refused just when a line is at fault, and then just those lines are pointed to.
   claim succeeds == every index in 0..lines.size { not meaning.is_mistaken(lines, index) }
   claim if fails school.Refused(refused) { mistakes.are_all_of(refused.mistakes, lines) }
 
-  // No sheet allows an adult whom any line of the file prohibits for that child.
+  // No sheet allows an adult whom any line prohibits for that child, or for a family that lists
+  // them.
   claim if succeeds {
     every sheet in result {
       every entry in sheet.entries { respects_prohibitions(entry, lines) }
-    }
-  }
-
-  // Nor one who's prohibited for any family that lists the child.
-  claim if succeeds {
-    every sheet in result {
-      every entry in sheet.entries { respects_family_prohibitions(entry, lines) }
     }
   }
 
@@ -96,9 +83,7 @@ pub fn prepare(lines: [Content], date: Date) -> List<Sheet> {
   // This step makes the proofs much quicker.
   prove every sheet in prepared {
     every entry in sheet.entries {
-      follows_file(entry, lines, date)
-        and respects_prohibitions(entry, lines)
-        and respects_family_prohibitions(entry, lines)
+      follows_file(entry, lines, date) and respects_prohibitions(entry, lines)
     }
   } by {
     prohibitions_win(entry, lines, date)
@@ -181,9 +166,10 @@ spec fn could_mean(one: Content, other: Content) -> Bool {
   }
 }
 
-pub spec fn respects_prohibitions(entry: Entry, lines: [Content]) -> Bool {
+spec fn respects_prohibitions(entry: Entry, lines: [Content]) -> Bool {
   every line in lines {
-    if line is :statement(:prohibition(child, barred)) and child.key == entry.child.key {
+    if line is :statement(:prohibition(subject, barred))
+        and stands_for(subject, entry.child, lines) {
       every name in barred {
         every adult in entry.allowed { adult.name.key != name.key }
       }
@@ -191,15 +177,13 @@ pub spec fn respects_prohibitions(entry: Entry, lines: [Content]) -> Bool {
   }
 }
 
-spec fn respects_family_prohibitions(entry: Entry, lines: [Content]) -> Bool {
-  every declaration in lines {
-    if declaration is :statement(:family(family, listed)) and has_name(listed, entry.child.key) {
-      every line in lines {
-        if line is :statement(:prohibition(subject, barred)) and subject.key == family.key {
-          every adult in entry.allowed { not has_name(barred, adult.name.key) }
-        }
-      }
-    }
+// The subject is the child, or a family that lists them. This doesn't use `meaning.reaches`, so
+// that a slip there can't excuse a lost prohibition.
+spec fn stands_for(subject: Name, child: Name, lines: [Content]) -> Bool {
+  subject.key == child.key or any line in lines {
+    line is :statement(:family(family, listed))
+      and family.key == subject.key
+      and has_name(listed, child.key)
   }
 }
 

@@ -30,7 +30,7 @@ proof fn prohibitions_win(entry: Entry, lines: [Content], date: Date) {
   require follows_file(entry, lines, date)
   require meaning.is_child(entry.child.key, lines)
   require every index in 0..lines.size { not meaning.repeats_a_name(lines, index) }
-  claim respects_prohibitions(entry, lines) and respects_family_prohibitions(entry, lines)
+  claim respects_prohibitions(entry, lines)
 
   school.no_child_is_a_family(entry.child.key, lines)
 
