@@ -75,7 +75,7 @@ pub fn Families.rules_by_child(self, lines: [Content]) -> Map<Text, List<Int>> {
     invariant has_rules(by_child, lines, index)
 
     subject = subject_of(line) else continue
-    filing.add_for_each(edit by_child, @reached_by(subject), index)
+    filing.add_under_names(edit by_child, @reached_by(subject), index)
   }
 
   by_child

@@ -3,7 +3,7 @@ import ./meaning
 import ./names { Name }
 
 // Adds the item to the end of the list that's under each name's key.
-pub fn add_for_each<T: Equal + Copy>(edit by_key: Map<Text, List<T>>, named: [Name], item: T) {
+pub fn add_under_names<T: Equal + Copy>(edit by_key: Map<Text, List<T>>, named: [Name], item: T) {
   from item
 
   claim every key: Text {
@@ -13,10 +13,10 @@ pub fn add_for_each<T: Equal + Copy>(edit by_key: Map<Text, List<T>>, named: [Na
     }
   }
 
-  add_under_each(edit by_key, named.map(name => name.key), item)
+  add_under_keys(edit by_key, named.map(name => name.key), item)
 }
 
-pub fn add_under_each<T: Equal + Copy>(edit by_key: Map<Text, List<T>>, keys: [Text], item: T) {
+pub fn add_under_keys<T: Equal + Copy>(edit by_key: Map<Text, List<T>>, keys: [Text], item: T) {
   from item
 
   claim every key: Text {

@@ -149,10 +149,10 @@ pub spec fn is_adult(key: Str, lines: [Content]) -> Bool {
 
 pub spec fn repeats_a_name(lines: [Content], index: Int) -> Bool {
   0 <= index < lines.size
-    and any earlier in 0..index { are_namesakes(lines[earlier], lines[index]) }
+    and any earlier in 0..index { declare_same_outline(lines[earlier], lines[index]) }
 }
 
-pub spec fn are_namesakes(first: Content, second: Content) -> Bool {
+pub spec fn declare_same_outline(first: Content, second: Content) -> Bool {
   match (first, second) {
     (:statement(:classroom(a)), :statement(:classroom(b))) => a.outline() == b.outline()
     (:statement(:child(a, _) | :family(a, _)), :statement(:child(b, _) | :family(b, _))) =>

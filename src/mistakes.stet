@@ -18,7 +18,7 @@ pub fn find(lines: [Content], families: Families) -> List<Mistake> {
 
   outlines = Outlines(lines)
   var mistakes = unreadable_lines(lines)
-    + namesakes(lines, outlines)
+    + repeated_or_nested_names(lines, outlines)
     + unknown.find(lines, outlines)
     + overlaps.find(lines, families)
     + confusion.find(lines, families)
@@ -65,7 +65,7 @@ fn unreadable_lines(lines: [Content]) -> List<Mistake> {
 
 // A repeat's advice is to add to one name, which would leave a nested name still nested. So a line
 // that's both is only reported as nested.
-fn namesakes(lines: [Content], outlines: Outlines) -> List<Mistake> {
+fn repeated_or_nested_names(lines: [Content], outlines: Outlines) -> List<Mistake> {
   proved require outlines.are_from(lines)
   claim every index in 0..lines.size {
     if meaning.repeats_a_name(lines, index) or meaning.nests_a_name(lines, index) {

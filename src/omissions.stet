@@ -100,7 +100,7 @@ fn children_by_prohibited_adult(family: [Entry]) -> Map<Text, List<Name>> {
 
   var barred = Map<Text, List<Name>>()
   for entry in family {
-    filing.add_for_each(edit barred, entry.prohibited.map(adult => adult.name), entry.child)
+    filing.add_under_names(edit barred, entry.prohibited.map(adult => adult.name), entry.child)
   }
 
   barred

@@ -22,7 +22,7 @@ pub fn build(lines: [Content]) -> School {
 
   // No prohibition is lost on the way from the file to the child.
   claim if succeeds {
-    every child in result.children { has_prohibitions(child, lines) }
+    every child in result.children { keeps_every_prohibition(child, lines) }
   }
 
   // Each child has just the rules that the file gives them.
@@ -88,7 +88,7 @@ pub fn build(lines: [Content]) -> School {
     proof no_child_is_a_family(child.name.key, lines)
     prove are_rules_for(reaching, child.name.key, lines)
     complete = with_rules(child, reaching, adults)
-    prove has_prohibitions(complete, lines)
+    prove keeps_every_prohibition(complete, lines)
     prove has_rules_of(complete, lines)
     prove has_declared_adults(complete, lines)
     complete
@@ -104,7 +104,7 @@ pub fn build(lines: [Content]) -> School {
   School { classrooms, children }
 }
 
-pub spec fn has_prohibitions(child: Child, lines: [Content]) -> Bool {
+pub spec fn keeps_every_prohibition(child: Child, lines: [Content]) -> Bool {
   every line in lines {
     if line is :statement(:prohibition(subject, barred))
         and meaning.reaches(lines, subject.key, child.name.key) {
@@ -177,7 +177,7 @@ fn with_rules(child: Child, reaching: [Content], adults: Directory) -> Child {
   claim result.name == child.name and result.classroom == child.classroom
   claim every lines: [Content] {
     if are_rules_for(reaching, child.name.key, lines) {
-      has_prohibitions(result, lines) and has_rules_of(result, lines)
+      keeps_every_prohibition(result, lines) and has_rules_of(result, lines)
     }
   }
 

@@ -40,8 +40,8 @@ pub fn prepare(lines: [Content], date: Date) -> List<Sheet> {
     }
   }
 
-  // No rule can land on a namesake, since a child's or a family's name never fits another too.
-  claim if succeeds { has_no_namesakes(lines) }
+  // No rule can land on the wrong child or family, since one's name never fits another too.
+  claim if succeeds { has_no_ambiguous_names(lines) }
 
   // Each entry shows just what the file's lines say of that child on this date.
   claim if succeeds {
@@ -147,7 +147,7 @@ spec fn describes(entry: Entry, child: Child, date: Date) -> Bool {
     }
 }
 
-spec fn has_no_namesakes(lines: [Content]) -> Bool {
+spec fn has_no_ambiguous_names(lines: [Content]) -> Bool {
   opaque
   every i, one in lines {
     every j, other in lines { i == j or not could_mean(one, other) }

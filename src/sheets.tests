@@ -26,7 +26,7 @@ test "children are in the order of their own alphabet" {
   expect prepared[0].entries.map(entry => entry.child.text).join(" ") == listed
 }
 
-fn expect_namesakes_to_be_refused(barred: Str, allowed: Str, has_same_words: Bool = true) {
+fn expect_look_alikes_to_be_refused(barred: Str, allowed: Str, has_same_words: Bool = true) {
   lines = grammar.parse("""
     class: Owls
     child: Mia | Owls
@@ -52,7 +52,7 @@ fn expect_namesakes_to_be_refused(barred: Str, allowed: Str, has_same_words: Boo
 
 test "a prohibited adult can't be allowed by declaring another spelling" {
   (barred, allowed) = each(("José", "Jose"), ("Łukasz", "Lukasz"), ("Işık", "IŞIK"))
-  expect_namesakes_to_be_refused(barred, allowed)
+  expect_look_alikes_to_be_refused(barred, allowed)
 }
 
 test "a prohibited adult can't be allowed by another apostrophe, accent or stray character" {
@@ -66,8 +66,8 @@ test "a prohibited adult can't be allowed by another apostrophe, accent or stray
     ("דוד", "דָּוִד"),
   )
 
-  expect_namesakes_to_be_refused(barred, allowed)
-  expect_namesakes_to_be_refused("Said", "Sa\u{2bf}id", has_same_words: false)
+  expect_look_alikes_to_be_refused(barred, allowed)
+  expect_look_alikes_to_be_refused("Said", "Sa\u{2bf}id", has_same_words: false)
 }
 
 test "a prohibited adult can't be allowed by a letter from another keyboard" {
@@ -78,7 +78,7 @@ test "a prohibited adult can't be allowed by a letter from another keyboard" {
     ("عل\u{64a} \u{643}رم", "عل\u{6cc} \u{6a9}رم"),  // Arabic and Persian
   )
 
-  expect_namesakes_to_be_refused(barred, allowed)
+  expect_look_alikes_to_be_refused(barred, allowed)
 }
 
 test "a prohibition is shown once, and bars the adult from that child alone" {

@@ -7,7 +7,7 @@ proof fn names_are_distinct(lines: [Content]) {
   claim lines.filter_map(classroom_of).all_distinct(room => room.key)
 
   prove every i in 0..lines.size {
-    every j in 0..i { not meaning.are_namesakes(lines[j], lines[i]) }
+    every j in 0..i { not meaning.declare_same_outline(lines[j], lines[i]) }
   }
 
   prove every i in 0..lines.size {

@@ -102,5 +102,5 @@ proof fn nobody_is_confused(entry: Entry, lines: [Content], date: Date) {
 // Whichever of the two lines is later would have been a mistake.
 proof fn no_name_could_mean_another(lines: [Content]) {
   require every index in 0..lines.size { not meaning.nests_a_name(lines, index) }
-  claim has_no_namesakes(lines)
+  claim has_no_ambiguous_names(lines)
 }

@@ -214,11 +214,11 @@ fn Prohibitions.confused_with(self, child: Name, adult: Name) -> Name? {
 }
 
 spec fn Prohibitions.are_from(self, lines: [Content]) -> Bool {
-  has_prohibitions(@by_child, lines)
+  bars_just_the_prohibited(@by_child, lines)
     and every adult: Adult { @profiles.has(adult) == meaning.declares(lines, adult) }
 }
 
-spec fn has_prohibitions(by_child: Map<Text, Set<Text>>, lines: [Content]) -> Bool {
+spec fn bars_just_the_prohibited(by_child: Map<Text, Set<Text>>, lines: [Content]) -> Bool {
   every child: Text {
     every adult: Text {
       meaning.prohibits(lines, child, adult) == is_barred(by_child, child, adult)

@@ -56,7 +56,7 @@ fn overlaps_among(lines: [Content], families: Families, scope: Scope) -> List<Mi
     proof earlier_exceptions_are_known(by_child, lines, scope, index, children, subject, periods)
     prove problems.is_empty() != meaning.repeats_a_date_as(lines, index, scope)
     mistakes.append(problems.map(problem => Mistake { line_number: index + 1, problem }))
-    filing.add_for_each(edit by_child, children, DatedLine { line_number: index + 1, periods })
+    filing.add_under_names(edit by_child, children, DatedLine { line_number: index + 1, periods })
   }
 
   mistakes

@@ -94,8 +94,8 @@ pub fn WordIndex.add(edit self, declared: Declaration) -> Declaration? {
 
   rarest = @rarest_word(name)
   found = @holding(name, rarest) else @held_by(name)
-  filing.add_under_each(edit @by_each_word, name.words.keys(), @indexed.size)
-  filing.add_under_each(edit @by_one_word, [rarest], @indexed.size)
+  filing.add_under_keys(edit @by_each_word, name.words.keys(), @indexed.size)
+  filing.add_under_keys(edit @by_one_word, [rarest], @indexed.size)
   @indexed.push(name)
   found
 }
