@@ -56,8 +56,11 @@ pub fn words_of(text: Str) -> List<Text> {
 
 // An accent belongs to its letter, and Arabic's joining stroke only stretches one, so neither of
 // them ends a word.
-fn is_attached(c: Char) -> Bool {
-  c == '\u{640}' or unicode.category(c) is :nonspacing_mark | :spacing_mark | :enclosing_mark
+fn is_attached(c: Char) -> Bool { c == '\u{640}' or is_mark(c) }
+
+// A mark, such as an accent or a vowel sign, is written on the letter before it.
+pub fn is_mark(c: Char) -> Bool {
+  unicode.category(c) is :nonspacing_mark | :spacing_mark | :enclosing_mark
 }
 
 // This lists what counts, so that a character that nobody thought of can't make a second person.

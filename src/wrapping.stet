@@ -1,5 +1,6 @@
 // Breaks text into rows that are at most `room` columns wide, at its spaces where it can.
 import unicode { display_width }
+import ./names { is_mark }
 
 // A word begins a new row unless all of it fits after the one before.
 pub fn rows_of(text: Str, room: Int) -> List<Text> {
@@ -38,22 +39,23 @@ fn pieces_of(word: Str, room: Int) -> List<Text> {
   split_wide(split_wide(letters, room, is_mark), room, c => unicode.char_width(c) == 0)
 }
 
-// Splits each piece that's wider than a row, before every character that isn't attached.
-fn split_wide(pieces: [Text], room: Int, is_attached: fn(Char) -> Bool) -> List<Text> {
+// Splits each piece that's wider than a row, before every character that doesn't join the previous
+// one.
+fn split_wide(pieces: [Text], room: Int, joins_previous: fn(Char) -> Bool) -> List<Text> {
   pieces.flat_map(piece => {
     if display_width(piece) > room {
-      joined(piece.chars.map(c => "{c}"), is_attached)
+      joined(piece.chars.map(c => "{c}"), joins_previous)
     } else {
       [piece]
     }
   })
 }
 
-// Joins each part that begins with an attached character to the part before it.
-fn joined(parts: [Text], is_attached: fn(Char) -> Bool) -> List<Text> {
+// Each part's first character decides whether it's joined to the part before it.
+fn joined(parts: [Text], joins_previous: fn(Char) -> Bool) -> List<Text> {
   var pieces = List<Text>()
   for part in parts {
-    if not pieces.is_empty() and part.chars.first() is some(c) and is_attached(c) {
+    if not pieces.is_empty() and part.chars.first() is some(c) and joins_previous(c) {
       pieces[pieces.size - 1].add(part)
     } else {
       pieces.push(part)
@@ -61,8 +63,4 @@ fn joined(parts: [Text], is_attached: fn(Char) -> Bool) -> List<Text> {
   }
 
   pieces
-}
-
-fn is_mark(c: Char) -> Bool {
-  unicode.category(c) is :nonspacing_mark | :spacing_mark | :enclosing_mark
 }
