@@ -87,7 +87,7 @@ pub fn build(lines: [Content]) -> School {
 
     proof no_child_is_a_family(child.name.key, lines)
     prove are_rules_for(reaching, child.name.key, lines)
-    complete = with_rules(child, reaching, adults)
+    complete = with_rules(child, reaching, families, adults)
     prove keeps_every_prohibition(complete, lines)
     prove has_rules_of(complete, lines)
     prove has_declared_adults(complete, lines)
@@ -173,10 +173,10 @@ pub spec fn has_declared_adults(child: Child, lines: [Content]) -> Bool {
 }
 
 // `reaching` has the rules that reach the child, in the file's order.
-fn with_rules(child: Child, reaching: [Content], adults: Directory) -> Child {
+fn with_rules(child: Child, reaching: [Content], families: Families, adults: Directory) -> Child {
   claim result.name == child.name and result.classroom == child.classroom
   claim every lines: [Content] {
-    if are_rules_for(reaching, child.name.key, lines) {
+    if families.are_from(lines) and are_rules_for(reaching, child.name.key, lines) {
       keeps_every_prohibition(result, lines) and has_rules_of(result, lines)
     }
   }
@@ -190,8 +190,8 @@ fn with_rules(child: Child, reaching: [Content], adults: Directory) -> Child {
   Child {
     ..child,
     weekly_rules: weekly_rules_in(reaching, adults),
-    own_exceptions: exceptions_in(reaching, child.name, :own, adults),
-    family_exceptions: exceptions_in(reaching, child.name, :family, adults),
+    own_exceptions: exceptions_in(reaching, :own, families, adults),
+    family_exceptions: exceptions_in(reaching, :family, families, adults),
     additions: additions_in(reaching, adults),
     prohibited: prohibited_in(reaching, adults),
   }
@@ -219,31 +219,24 @@ fn weekly_rules_in(reaching: [Content], adults: Directory) -> List<WeeklyRule> {
   })
 }
 
-// An exception that reaches the child by any other name is a family's.
 fn exceptions_in(
   reaching: [Content],
-  child: Name,
   scope: Scope,
+  families: Families,
   adults: Directory,
 ) -> List<DatedRule> {
   claim every exception in result { adults.has_all(exception.adults) }
   claim every lines: [Content] {
-    if are_rules_for(reaching, child.key, lines) {
-      are_exceptions_of(result, child.key, scope, lines)
-    }
-  } by {
-    prove every line in lines {
-      if line is :statement(:exception(subject, _, _)) {
-        meaning.reaches_as(lines, subject.key, child.key, scope)
-          == (meaning.reaches(lines, subject.key, child.key)
-            and (subject.key == child.key) == (scope == :own))
+    every child: Text {
+      if families.are_from(lines) and are_rules_for(reaching, child, lines) {
+        are_exceptions_of(result, child, scope, lines)
       }
     }
   }
 
   reaching.filter_map(line => {
     :statement(:exception(subject, periods, named)) = line else return none
-    if (subject.key == child.key) != (scope == :own) { return none }
+    if families.scope_of(subject) != scope { return none }
     DatedRule { periods, adults: adults.look_up(named) }
   })
 }
