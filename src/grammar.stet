@@ -136,25 +136,35 @@ fn parse_line(bytes: [u8]) -> Statement? {
   parse_statement(text)
 }
 
-// Fails if a line may have run onto the comment. A deleted line break leaves no space before the
-// keyword, so it may be the end of another word.
+// Fails if a line may have run onto the comment. If several may have, a prohibition matters most.
 fn check_comment(comment: Str) {
+  hidden = keywords_hidden_in(comment)
+  if hidden.has(:prohibition) { fail SyntaxError.prohibition_in_comment }
+  if hidden.first() is some(keyword) { fail SyntaxError.line_in_comment(keyword) }
+}
+
+// A lost classroom or adult is noticed as soon as it's used. These lines could vanish unnoticed.
+const easily_lost: [Keyword; 6] = [:child, :family, :weekly, :exception, :addition, :prohibition]
+
+fn keywords_hidden_in(comment: Str) -> List<Keyword> {
   text = unicode.trim_where(comment, c => c == '#' or c.is_space())
-  (before_bar, some(_)) = text.cut_last('|') else return
-  (before_colon, some(_)) = before_bar.cut_last(':') else return
-  heads = before_colon.split(':').map(head => unicode.trim(head).lower_ascii())
-  if heads.any(head => head.ends_with(Keyword.prohibition.word)) {
-    fail SyntaxError.prohibition_in_comment
+
+  // A keyword only counts if a colon follows it, and a bar comes somewhere later. Cutting at the
+  // last bar, and then at the last colon, leaves just the pieces that have both after them.
+  (before_bar, some(_)) = text.cut_last('|') else return []
+  (before_colon, some(_)) = before_bar.cut_last(':') else return []
+
+  var hidden = List<Keyword>()
+  for index, piece in before_colon.split(':') {
+    // A deleted line break leaves no space before the keyword, so it may be the end of another
+    // word.
+    head = unicode.trim(piece).lower_ascii()
+    keyword = easily_lost.first_where(known => head.ends_with(known.word)) else continue
+    is_switched_off = index == 0 and head == keyword.word and keyword != :prohibition
+    if not is_switched_off { hidden.push_unique(keyword) }
   }
 
-  for index, head in heads {
-    for keyword in [Keyword.child, :family, :weekly, :exception, :addition] {
-      is_switched_off = index == 0 and head == keyword.word
-      if head.ends_with(keyword.word) and not is_switched_off {
-        fail SyntaxError.line_in_comment(keyword)
-      }
-    }
-  }
+  hidden
 }
 
 fn parse_statement(text: Str) -> Statement {

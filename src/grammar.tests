@@ -54,6 +54,12 @@ test "a prohibition can't hide at the end of another statement" {
   expect parse_line("{start} # not Rick") fails :hash
 }
 
+test "a comment that holds several lines is refused for a prohibition, or else for the first" {
+  expect parse_line("# Away only: Mia | Al never: Mia | Rick") fails :prohibition_in_comment
+  expect parse_line("# Away only: Mia | Al child: Leo | A") fails :line_in_comment(:exception)
+  expect parse_line("# only: Mia | Al child: Leo | A") fails :line_in_comment(:child)
+}
+
 test "each statement has its own number of fields" {
   expect parse_line("class: A | B") fails :wrong_form(:classroom)
   expect parse_line(each("child: Mia", "child: Mia | A | B")) fails :wrong_form(:child)
