@@ -10,6 +10,10 @@ const page_width = 72
 const page_height = 56
 const label_width = 18
 
+// `subtitle` and `footer` return arrays of these sizes, so the room that's left for them is right.
+const subtitle_height = 2
+const footer_height = 1
+
 // Rows that stay together on one page.
 type Rows = List<Text>
 
@@ -25,10 +29,10 @@ type Item =
 type Part { child: Name, items: List<Item>, is_first: Bool, is_last: Bool, rows: Rows }
   // The rows hold these items, below this child's name.
   claim @rows
-    == heading(@child, @is_first) + @items.flat_map(item => item.rows()) + [footer(@is_last)]
+    == heading(@child, @is_first) + @items.flat_map(item => item.rows()) + footer(@is_last)
 
 fn Part.new(child: Name, take items: List<Item>, is_first: Bool, is_last: Bool) -> Part {
-  rows = heading(child, is_first) + items.flat_map(item => item.rows()) + [footer(is_last)]
+  rows = heading(child, is_first) + items.flat_map(item => item.rows()) + footer(is_last)
   Part { child, items, is_first, is_last, rows }
 }
 
@@ -98,7 +102,7 @@ spec fn says(entry: Entry, item: Item) -> Bool {
 fn paginate(sheet: Sheet) -> List<List<Part>> {
   claim shows(result, sheet.entries)
 
-  room = page_height - title(sheet.classroom).size - 2
+  room = page_height - title(sheet.classroom).size - subtitle_height
   fill_pages(all_parts(sheet.entries, room), room)
 }
 
@@ -159,7 +163,7 @@ fn parts_of(entry: Entry, room: Int) -> List<Part> {
     invariant parts.flat_map(part => part.items) + items == whole.items[..index]
 
     item_height = item.rows().size
-    if not items.is_empty() and height + item_height + 1 > room {
+    if not items.is_empty() and height + item_height + footer_height > room {
       parts.push(Part(entry.child, replace(edit items, []), parts.is_empty(), is_last: false))
       height = heading(entry.child, false).size
     }
@@ -188,10 +192,13 @@ fn items_of(entry: Entry) -> List<Item> {
 
 fn title(classroom: Name) -> Rows { wrapped("PICKUP SHEET: ", classroom.text) }
 
-fn header(classroom: Name, date: Date, number: Int, count: Int) -> Text {
+fn subtitle(date: Date, number: Int, count: Int) -> [Text; subtitle_height] {
   page_number = "Page {number} of {count}"
-  subtitle = long_date(date).pad_end(page_width - page_number.size) + page_number
-  "{title(classroom).join("\n")}\n{subtitle}\n{line_of("=")}\n"
+  [long_date(date).pad_end(page_width - page_number.size) + page_number, line_of("=")]
+}
+
+fn header(classroom: Name, date: Date, number: Int, count: Int) -> Text {
+  "{title(classroom).join("\n")}\n{subtitle(date, number, count).join("\n")}\n"
 }
 
 fn body_text(parts: [Part]) -> Text {
@@ -208,8 +215,8 @@ fn heading(child: Name, is_first: Bool) -> Rows {
   if is_first { wrapped("", child.text) } else { wrapped("", "{child.text} (continued)") }
 }
 
-fn footer(is_last: Bool) -> Text {
-  if is_last { line_of("-") } else { "(continued on the next page)" }
+fn footer(is_last: Bool) -> [Text; footer_height] {
+  [if is_last { line_of("-") } else { "(continued on the next page)" }]
 }
 
 // Every adult has a label of their own, so that no name can be read under the wrong one.
