@@ -9,8 +9,8 @@ import ../names { Name, words_of }
 const blank = ""
 
 // `mask` has the bit of each word. It rules out most pairs quickly, even if all the words are
-// common.
-type IndexedName { declared: Declaration, words: Set<Text>, mask: u64 }
+// common. A search may pass over thousands of these, so the declaration is kept behind a pointer.
+type IndexedName { declared: Frozen<Declaration>, words: Set<Text>, mask: u64 }
   claim every word: Text {
     @words.has(word) == (word == blank or words_of(@declared.name.text).has(word))
   }
@@ -22,7 +22,7 @@ fn IndexedName.new(declared: Declaration) -> IndexedName {
   claim result.declared == declared
 
   words = words_of(declared.name.text) + [blank]
-  IndexedName { declared, words: Set.of(words), mask: mask_of(words) }
+  IndexedName { declared: Frozen.of(declared), words: Set.of(words), mask: mask_of(words) }
 }
 
 fn IndexedName.has_words_of(self, other: IndexedName) -> Bool {
