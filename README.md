@@ -1,29 +1,64 @@
 # pickup
 
-Reads a school's pickup permission file, and prints a sheet for each classroom that shows who may
-take each child home on a given day. Exceptions override weekly rules, and prohibitions override
-everything. [GRAMMAR.md](GRAMMAR.md) says how to write the file, and
-[example/school.txt](example/school.txt) is one to start from.
+A school secretary keeps one text file that says which adults may pick up which children. Each
+morning, `pickup` reads that file and prints a sheet for each classroom, which shows the teacher who
+may take each child home that day, and who never may.
 
-    stet build -o tmp/pickup
-    tmp/pickup example/school.txt 2027-01-12
+## Printing a day's sheets
+This small permission file is [example/room4.txt](example/room4.txt). It declares a classroom, its
+children and the adults, and then gives the rules.
 
-The first of that day's sheets is:
+```text
+class: Room 4
+child: Mia Chen | Room 4
+child: Sam Doyle | Room 4
 
-    PICKUP SHEET: Room 4
-    Tuesday 12 January 2027                                      Page 1 of 1
-    ========================================================================
-    Mia Chen
-       May go with    Wei Chen - father, 555-0101
-       May go with    Grace Chen - grandmother, 555-0142
-    ------------------------------------------------------------------------
-    Sam Doyle
-    !! NEVER WITH     Rick Doyle
-    !! WARNING        NOBODY may take this child today. Call the office.
-    ------------------------------------------------------------------------
+adult: Wei Chen | father, 555-0101
+adult: Grace Chen | grandmother, 555-0142
+adult: Ana Doyle | mother, 555-0177
+adult: Rick Doyle
 
-The output is plain text, and each classroom starts a new page. Add `| lp` to send it to a printer,
-or `> sheets.txt` to save it. Warnings and mistakes go to standard error, so they stay on the screen.
+weekly: Mia Chen | Mon to Fri | Wei Chen
+weekly: Mia Chen | Tue | Grace Chen
+weekly: Sam Doyle | Mon, Wed to Fri | Ana Doyle
+weekly: Sam Doyle | Tue | Rick Doyle
+never: Sam Doyle | Rick Doyle
+```
+
+From this folder, build the program once, and then run it with the file and a date:
+
+```sh
+stet build -o tmp/pickup
+tmp/pickup example/room4.txt 2027-01-12
+```
+
+It prints this sheet:
+
+```text
+PICKUP SHEET: Room 4
+Tuesday 12 January 2027                                      Page 1 of 1
+========================================================================
+Mia Chen
+   May go with    Wei Chen - father, 555-0101
+   May go with    Grace Chen - grandmother, 555-0142
+------------------------------------------------------------------------
+Sam Doyle
+!! NEVER WITH     Rick Doyle
+!! WARNING        NOBODY may take this child today. Call the office.
+------------------------------------------------------------------------
+```
+
+That day is a Tuesday, so both of Mia's weekly rules apply. Sam's rule for Tuesdays names Rick, but
+the `never:` line overrides it. That leaves nobody for Sam, so this warning appears on the screen too:
+
+```text
+pickup: warning: nobody may take Sam Doyle (Room 4)
+```
+
+The sheets are plain text, and each classroom starts a new page. Add `| lp` to the command to send
+them to a printer, or `> sheets.txt` to save them. Warnings and mistakes go to standard error, so they
+stay on the screen. The sheets name prohibited adults so that a teacher knows whom to turn away, so
+don't post them where visitors can read them.
 
 | Exit code | Meaning |
 |-|-|
@@ -32,54 +67,76 @@ or `> sheets.txt` to save it. Warnings and mistakes go to standard error, so the
 | 2 | The command was mistyped, or the file couldn't be read. |
 | 3 | The sheets couldn't all be written. |
 
-A `family:` line lets a rule be written once for brothers and sisters:
+## Writing the file
+Every classroom, child and adult is declared on a line of its own. You can declare a family too, as in
+`family: Doyle family | Sam Doyle, Ada Doyle`, and then a rule that names the family is for all of its
+children. The lines may come in any order, and there are four kinds of rule.
 
-    family: Doyle family | Sam Doyle, Ada Doyle
-    never: Doyle family | Rick Doyle
+| Rule | What it does |
+|-|-|
+| `weekly: Mia Chen \| Tue \| Grace Chen` | A weekly rule allows these adults on these days of every week. |
+| `only: Mia Chen \| 2027-01-18 to 2027-01-22 \| Grace Chen` | An exception replaces the weekly rules on its dates, and the sheet says "Change today". A child's own exception overrides the family's. |
+| `also: Mia Chen \| 2027-01-14 \| Ana Doyle` | An addition allows these adults on its dates, beside whoever may take the child already. They're labeled "Also today", so that the teacher notices a new face. |
+| `never: Sam Doyle \| Rick Doyle` | A prohibition overrides every other rule. It has no dates, and holds until you delete its line. |
 
-An `also:` line adds adults on particular dates, beside whoever may take the child already:
+A line that begins with `#` is a comment, so a `#` in front switches off any line but a prohibition.
+[GRAMMAR.md](GRAMMAR.md) gives the exact rules, and [example/school.txt](example/school.txt) is a
+fuller file to start from.
 
-    also: Mia Chen | 2027-01-14 | Tom Reed
-
-They're labeled "Also today", so that the teacher notices a new face. A prohibition still overrides it.
-
-There's a warning for each child whom nobody may take. After those comes one for each prohibition
-that may have been left off, where an adult may take one child that day but is prohibited for another
-who shares a family with them. That can be right for half-siblings, so the sheets are still printed.
-
-    pickup: warning: Rick Doyle may take Ada Doyle today, but is prohibited for Sam Doyle
-
-A file is refused if a rule names someone who could be taken for an adult who's prohibited for that
-child, such as `Rick Doyle (father)` for `Rick Doyle`. It's also refused if:
-- one child's name has every word of another's, as `Sam Doyle (Room 5)` has of `Sam Doyle`, or one
+## Mistakes and warnings
+If the file has a mistake, the program points to it and prints no sheets, since the mistake could be
+hiding a prohibition. It refuses a file for any of these reasons:
+- A line can't be understood, or the file has no classroom.
+- A name is used but not declared, or it's declared twice, or a family is listed as a child.
+- One child's name has every word of another's, as `Sam Doyle (Room 5)` has of `Sam Doyle`, or one
   family's has of another family's. Give each a word that the other lacks.
-- a child, family or rule line has run onto a comment's text. A `#` in front still switches such a
-  line off, unless it's a prohibition. To lift one of those, delete its line.
-- a range of dates covers more than 366 days. Write a longer stretch as several ranges.
+- A rule names someone who could be taken for an adult who's prohibited for that child, such as
+  `Rick Doyle (father)` for `Rick Doyle`.
+- Two of a child's own exceptions share a date, or two of their families' exceptions do.
+- A range of dates covers more than 366 days. Write a longer stretch as several ranges.
+- A comment holds a prohibition, or a child, family or rule line has run onto a comment's text.
 
-## What it doesn't notice
-- **A prohibited adult in another's name or note, if the prohibited name has an extra word, or their
-  real name is only in their own note.** Prohibiting `Rick A. Doyle` doesn't stop `Rick and Ana Doyle`,
-  and nor does prohibiting `Sam's father`, whose note is `Rick Doyle`. So declare a prohibited adult by
-  plain first and last name, with the rest in the note: `adult: Rick Doyle | Rick A. Doyle, father`.
-- **A prohibited name that has another word joined to it,** as in Arabic, Hebrew or Korean.
-- **A wrong year,** unless it makes a range too long or backward.
-- **A line that's both mistyped and run onto a comment.** It can be lost, even if it's a prohibition.
-- **Other spellings and nicknames.** The program knows people only by name. It takes Rick and Richard
-  for two people, and Müller and Mueller too, and it doesn't find O'Neil in `ONeil (father)`, or a name
-  in a note that has no spaces. So give each adult just one `adult:` line, put just one person on it,
-  and spell them the same way in notes.
-- **A child who was left off a `family:` line.** They get none of its rules, and there's no warning.
-- **A namesake of an adult who's prohibited only for a brother or sister.** The warning is for the
-  same declared adult.
-- **A file that was cut short.** If what's left makes sense, it gets sheets, without any prohibitions
-  or family members that were cut off.
-- **A line that has run onto a comment of only `#` signs and spaces.** It counts as switched off, unless
+A warning doesn't stop the sheets. There's one for each child whom nobody may take. After those comes
+one for each prohibition that may have been left off, where an adult may take one child that day but
+is prohibited for another who shares a family with them. That can be right for half-siblings.
+
+```text
+pickup: warning: Rick Doyle may take Ada Doyle today, but is prohibited for Sam Doyle
+```
+
+## Limits
+- **The program misses a prohibited adult in another's name or note, if the prohibited name has an
+  extra word, or their real name is only in their own note.** Prohibiting `Rick A. Doyle` doesn't stop
+  `Rick and Ana Doyle`, and nor does prohibiting `Sam's father`, whose note is `Rick Doyle`. So declare
+  a prohibited adult by plain first and last name, with the rest in the note:
+  `adult: Rick Doyle | Rick A. Doyle, father`.
+- **It misses a prohibited name that has another word joined to it,** as in Arabic, Hebrew or Korean.
+- **It doesn't know other spellings or nicknames.** It takes Rick and Richard for two people, and
+  Müller and Mueller too, and it doesn't find O'Neil in `ONeil (father)`, or a name in a note that has
+  no spaces. So give each adult just one `adult:` line, put just one person on it, and spell them the
+  same way in notes.
+- **The warning about a brother or sister is only for the same declared adult.** If `Rick Doyle` is
+  prohibited for Sam alone, `Rick Doyle (father)` may take Sam's sister with no warning.
+- **A child who was left off a `family:` line gets none of its rules,** and there's no warning.
+- **A wrong year isn't noticed,** unless it makes a range too long or backward.
+- **A line that's both mistyped and run onto a comment can be lost,** even if it's a prohibition.
+- **A line that has run onto a comment of only `#` signs and spaces counts as switched off,** unless
   it's a prohibition.
+- **A file that was cut short still gets sheets if what's left makes sense.** They lack any
+  prohibitions or family members that were cut off.
+- **Some files far beyond a real school's size are slow.** A school of 20,000 children takes a
+  second or two. But a family's line costs as much as one for each child, so a family of 20,000 with
+  200 exceptions or added adults takes up to 20 seconds and 3 GB. One child with 10,000 allowed adults
+  and 10,000 prohibited ones takes about five seconds, since each pair is compared.
 
 ## What's proved
-These hold for every file and date, in any run that doesn't crash or run out of memory.
-[src/meaning.stet](src/meaning.stet) defines what a file's lines mean, for the claims to use.
+The main thing that's proved is that the adults listed for a child are just those whom the file's
+rules allow, and never include a prohibited one. Reading a line's text and wording the page are only
+tested.
+
+Stet's compiler proves each statement below for every file and date, in any run that doesn't crash or
+run out of memory. [src/meaning.stet](src/meaning.stet) defines what a file's lines mean, for the
+proofs to use.
 
 **From the file to its lines**
 - If the command line is good, the program goes on to read the file, whatever the date.
@@ -99,7 +156,8 @@ A line *reaches* a child if it names the child, or a family that lists them.
 - The adults allowed are exactly those on the deciding lines and on that date's `also:` lines that
   reach the child, less anyone prohibited. One is marked as added just when no deciding line names them.
 - The adults listed as prohibited are exactly those on the `never:` lines that reach the child.
-- Every adult who's listed has the name and note of an `adult:` line.
+- Every adult who's listed has the name and note of an `adult:` line. The program also checks on every
+  run that each adult in a rule has been declared, as it looks them up.
 - Each classroom has one sheet. Every child is on their classroom's sheet once, and on no other.
 - A prohibition that may have been left off is found just when an adult is allowed for one child and
   prohibited for another, and some family lists both. Each is found once.
@@ -136,32 +194,31 @@ These say what's given a place on a page. Turning that into text, labels include
 - The sheets of a file that's accepted are written once, and the exit code is 0 just when that worked.
 
 ## What's only tested
-- **That the parser reads a line as GRAMMAR.md says.** It's compared with a second parser on
-  thousands of slightly damaged lines. Every character is tried in a comment, and every one-byte
-  slip in a sample prohibition and a sample family.
-- **That a comment which holds a child, a family or a rule is refused.** Lines that parse as those are
-  put at the end of generated comments.
-- **Which spellings match, and which are too alike to declare.** The proofs take both from
-  src/names.stet, and they take dates and weekdays from Stet's library. So a prohibition is proved
-  to bar one declared name, and it's only tested that a look-alike can't be declared beside it.
-- **How a name or a note is split into words,** and which words match. The proofs take that from
-  src/names.stet too.
-- **The words on the page.** That includes which label an adult is printed under (NEVER WITH, "May go
-  with" or "Also today"), the text of names, warnings and headers, and a page's size. The claim on
-  joining the pages only repeats its code. Generated pages are read back one at a time, and compared
-  with the lists.
-- **That no row is wider than 72 columns, and nothing is cut short.** Long words in several scripts are
+The rest is checked on chosen and generated cases, and isn't proved.
+- **The parser reads a line as GRAMMAR.md says.** It's compared with a second parser on thousands of
+  slightly damaged lines. Every character is tried in a comment, and every one-byte slip in a sample
+  prohibition and a sample family.
+- **A child, family or rule line that has run onto a comment's text is refused.** Lines that parse as
+  those are put at the end of generated comments.
+- **The right spellings match, and those that are too alike can't both be declared.** The proofs take
+  both from src/names.stet, and they take dates and weekdays from Stet's library. So a prohibition is
+  proved to bar one declared name, and it's only tested that a look-alike can't be declared beside it.
+- **A name or a note is split into the right words, and the right words match.** The proofs take that
+  from src/names.stet too.
+- **The words on the page are right.** That includes which label an adult is printed under (NEVER
+  WITH, "May go with" or "Also today"), the text of names, warnings and headers, and a page's size.
+  The claim on joining the pages only repeats its code. Generated pages are read back one at a time,
+  and compared with the lists.
+- **No row is wider than 72 columns, and nothing is cut short.** Long words in several scripts are
   tried in each kind of name and in notes. Their widths come from Stet's library.
-- **What goes to standard error:** the mistakes' text and line numbers, which child or earlier line a
-  mistake names, and the warnings, including that a left-off prohibition is printed once it's found.
-- **The order** of sheets, children, adults and warnings, and that an adult is shown just once for a child.
+- **The right messages go to standard error.** That covers the mistakes' text and line numbers, which
+  child or earlier line a mistake names, and the warnings, including that a left-off prohibition is
+  printed once it's found.
+- **Sheets, children, adults and warnings come in the right order,** and an adult is shown just once
+  for a child.
 
 The tests also compare the printed sheets with a simple model's on generated files. Scripts run the
-built program on a file of 40 MB, and on a school of 20,000 children, with and without families,
-which takes under a second, or about two if all the names are made from the same 17 words. Each adult
-in a child's rules is compared with each who's prohibited for that child, so one child with 10,000 of
-both takes about five seconds. A family's line costs as much as one for each child, so a family of
-20,000 with 200 exceptions takes about 20 seconds and 2 GB. With 200 adults added on one day, it
-takes about 13 seconds and 3 GB.
+built program on a file of 40 MB, and on a school of 20,000 children, with and without families.
 
-That every adult in a rule has been declared is checked again at run time, as the rule is looked up.
+To check all of this yourself, run `stet prove --thorough`, and then `stet test --thorough --scripts`.
+Before you change the program, read [AGENTS.md](AGENTS.md) and [NOTES.md](NOTES.md).

@@ -5,6 +5,8 @@ import ./end_to_end/harness { example, expect_sheets, header, printed_rows, run_
 import ./end_to_end/schools { sam }
 
 const grammar_page: [u8] = embed "../GRAMMAR.md"
+const readme: [u8] = embed "../README.md"
+const room_4: [u8] = embed "../example/room4.txt"
 
 test "the example's sheets, with a warning for the child whom nobody may take" with scenarios {
   sheets = """
@@ -37,8 +39,18 @@ test "the example adds a neighbor for one day" with scenarios {
     == ["Room 4, Mia Chen: Also today Tom Reed - neighbor, 555-0163"]
 }
 
+fn samples_in(page: [u8]) -> List<Text> {
+  page.utf8_lossy().split_text("```").filter_map(block => copy try block.strip_prefix("text\n"))
+}
+
+test "the example in README.md runs as shown" with scenarios {
+  samples = samples_in(readme)
+  expect samples[0].bytes == room_4
+  expect run_on(room_4) == CommandResult { stdout: samples[1], stderr: samples[2] }
+}
+
 test "the sample in GRAMMAR.md is accepted" with scenarios {
-  sample = grammar_page.utf8_lossy().split_text("```").list()[1].trim_prefix("text")
+  sample = samples_in(grammar_page)[0]
   printed = run_on(sample, :next_monday)
   expect printed.exit_code == 0 and printed.stderr == ""
   expect printed.stdout.contains("Grace Chen") and not printed.stdout.contains("Wei Chen")
