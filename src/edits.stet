@@ -102,6 +102,7 @@ pub proof fn other_additions_change_nothing(
       }
     }
   } by {
+    // Each file keeps all that the other shows.
     entries_are_kept(lines, edited, date)
     entries_are_kept(edited, lines, date)
   }

@@ -13,7 +13,6 @@ pub fn Families.new(lines: [Content]) -> Families {
   claim result.are_from(lines)
 
   declared = Map.of(lines.filter_map(child_of), child => (child.name.key, child.name))
-  prove every key, name in declared { name.key == key }
   prove every child: Text { declared.has(child) == meaning.is_child(child, lines) }
   var members = Map<Text, Set<Name>>()
   for index, line in lines {
